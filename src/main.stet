@@ -1,0 +1,53 @@
+// A field course's notebook of strike and dip measurements. NOTES.md has the rules that must always
+// hold, and README.md says what checks each.
+
+import cores
+import settings
+import system
+import server/auth
+import server/config
+import server/http
+import server/members
+import server/saved_state
+import ./accounts
+import ./seasons
+import ./state { database, leader_role }
+
+fn add_routes(edit router: http.Router<Text>) {
+  accounts.add_routes(edit router)
+  seasons.add_routes(edit router)
+  router.health("/healthz", () => true)
+}
+
+fn sign_in(request: http.SignInRequest) -> auth.SignIn<Text> {
+  members.identify_caller(request, database.members())
+}
+
+fn main() {
+  system.private_file_modes()  // so that this machine's other users can't read what it saves
+  host = settings.host("HOST") else "127.0.0.1"
+  port = settings.port("PORT") else 8080
+  http_config = http.Config {
+    max_body: 65_536,
+    staff_role: leader_role,
+    logged_params: ["season", "id"],
+  }
+
+  // Check the settings first, since opening the data may upgrade it, and that can't be undone.
+  http_config.validate(host)
+  store_options = saved_state.Options { members: members.Options { names: :emails } }
+  with saved_state.Store = database.open(store_options) {
+    members.add_admin_from_env("LEADER_EMAIL", "LEADER_PASSWORD", database, role: leader_role)
+    cores.each(config.core_count(port), _ => {
+      http.serve(
+        host,
+        port,
+        http_config,
+        sign_in,
+        http.coded_errors,
+        add_routes,
+        store: database.upkeep(),
+      )
+    })
+  }
+}

@@ -1,0 +1,20 @@
+// These tests break each rule in `State.rules` on purpose. The routes never do, so nothing else
+// would notice if a rule were weakened or removed.
+
+// Returns whether the rules let this user make the edit. The user "leader" has that role.
+fn is_allowed(user_id: Str, make_edit: fn(edit State)) -> Bool {
+  var before = State {}
+  before.seasons.insert("spring", Season { name: "Spring" })
+
+  role = if user_id == "leader" { leader_role } else { 0 }
+  var after = copy before, tx = saved_state.fake_tx(user_id, Moment.epoch(), role: role)
+  make_edit(edit after)
+  saved_state.run_rules(before, after, edit tx)
+  tx.broken_rule is none
+}
+
+test "only the leader can change a season" {
+  expect is_allowed("leader", state => state.seasons.insert("autumn", Season { name: "Autumn" }))
+  expect not is_allowed("ann", state => state.seasons.insert("autumn", Season { name: "Autumn" }))
+  expect not is_allowed("ann", state => state.seasons.remove("spring"))
+}
