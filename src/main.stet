@@ -10,11 +10,13 @@ import server/http
 import server/members
 import server/saved_state
 import ./accounts
+import ./bearings
 import ./seasons
 import ./state { database, leader_role }
 
 fn add_routes(edit router: http.Router<Text>) {
   accounts.add_routes(edit router)
+  bearings.add_routes(edit router)
   seasons.add_routes(edit router)
   router.health("/healthz", () => true)
 }

@@ -1,0 +1,38 @@
+// Bearings as requests and replies have them, and the route that converts one.
+import json { Json }
+import server/http { SignedIn }
+import server/verbs { Verbs }
+import ./compass { Bearing }
+
+pub fn add_routes(edit router: http.Router<Text>) { router.read("GET /convert", convert) }
+
+// A bearing in a request, such as 30, "030" or "N30E".
+pub data SentBearing { bearing: Bearing }
+
+pub SentBearing is Shown {
+  fn text(self) -> Text { "{@bearing.azimuth}" }
+}
+
+pub SentBearing is FromText {
+  is_number = true
+  misfit = "must be an azimuth from 0 to 359, or a quadrant bearing such as N30E, in whole degrees"
+
+  fn read(text: Str) -> SentBearing? { SentBearing { bearing: try compass.parse_bearing(text) } }
+}
+
+pub data BearingView is Json { azimuth: Int, quadrant: Text }
+
+pub fn BearingView.new(bearing: Bearing) -> BearingView {
+  BearingView { azimuth: bearing.azimuth, quadrant: bearing.quadrant.text() }
+}
+
+data ToConvert is http.Query { strike: SentBearing }
+data Converted is Json { strike: BearingView, dip_direction: BearingView }
+
+fn convert(_: SignedIn<Text>, wanted: ToConvert) -> Converted {
+  strike = wanted.strike.bearing
+  Converted {
+    strike: BearingView(strike),
+    dip_direction: BearingView(compass.dip_direction(strike)),
+  }
+}

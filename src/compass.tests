@@ -1,0 +1,79 @@
+fn quadrant_text(azimuth: Azimuth) -> Text { to_quadrant(azimuth).text() }
+
+test quadrant_text {
+  0   => "N0E"
+  30  => "N30E"
+  90  => "N90E"
+  91  => "S89E"
+  135 => "S45E"
+  180 => "S0E"
+  181 => "S1W"
+  269 => "S89W"
+  270 => "N90W"
+  359 => "N1W"
+}
+
+fn azimuth_of(text: Str) -> Int? { Int((try parse_bearing(text)).azimuth) }
+
+test azimuth_of {
+  "N30E"      => 30
+  "S30E"      => 150
+  "S30W"      => 210
+  "N30W"      => 330
+  "N0W"       => 0
+  "S90E"      => 90
+  "S0W"       => 180
+  "S90W"      => 270
+  "n05e"      => 5
+  " N 30° E " => 30
+  "030"       => 30
+  "359°"      => 359
+}
+
+test "what isn't a bearing is refused" {
+  text = each(
+    "",
+    "N",
+    "NE",
+    "N°E",
+    "N30",
+    "30E",
+    "E30N",
+    "N30S",
+    "N91E",
+    "N-5E",
+    "N+5E",
+    "N3 0E",
+    "N30.5E",
+    "360",
+    "-1",
+    "30.5",
+    "99999999999999999999",
+    "°30°",
+    "N30É",
+  )
+  expect parse_bearing(text) is none
+}
+
+test "every azimuth reads back from its text, in either notation" {
+  for azimuth in 0..360 {
+    bearing = Bearing(azimuth)
+    expect azimuth_of(bearing.quadrant.text()) == azimuth
+    expect azimuth_of("{azimuth}") == azimuth
+  }
+}
+
+test "any text is read or refused without a panic" (text: Text) {
+  _ = parse_bearing(text)
+  _ = parse_bearing("N{text}E")
+}
+
+fn dips_toward(strike: Azimuth) -> Text { dip_direction(Bearing(strike)).quadrant.text() }
+
+test dips_toward {
+  0   => "N90E"
+  30  => "S60E"
+  210 => "N60W"
+  270 => "N0E"
+  359 => "N89E"
+}
