@@ -1,7 +1,7 @@
 // Who may do what.
 import error
 import server/saved_state { Tx }
-import ./state { leader_role }
+import ./state { leader_role, State }
 
 // A route's `Staff` caller was checked before its change began. This asks the change itself, which
 // is what the proofs of `State.rules` go by.
@@ -9,4 +9,14 @@ pub fn check_leader(tx: Tx) {
   claim succeeds == (tx.role >= leader_role)
 
   if tx.role < leader_role { fail error.forbidden("only the course leader can do that") }
+}
+
+// The leader can open every season's notebook, and a student those that they're enrolled in.
+pub fn may_open(state: State, season: Str, member_id: Str, role: Int) -> Bool {
+  state.seasons.has(season) and (role >= leader_role or state.enrolments.has((season, member_id)))
+}
+
+// Another season gets 404, as if it didn't exist.
+pub fn check_may_open(state: State, season: Str, member_id: Str, role: Int) {
+  if not may_open(state, season, member_id, role) { fail error.not_found() }
 }

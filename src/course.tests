@@ -1,10 +1,17 @@
 // Helpers for the tests that run the real server on a simulated network, disk and clock.
 import json
-import server/scenarios { Reply, TestClient, anonymous, as_user }
+import server/scenarios {
+  Reply, TestClient, anonymous, as_user, becomes_true, checkpoint, last_as_reply,
+}
 import ./main
 
 pub fn with_server(scene: fn()) {
-  settings: List<Text> = ["LEADER_EMAIL=leader@example.com", "LEADER_PASSWORD=leader password"]
+  settings: List<Text> = [
+    "LEADER_EMAIL=leader@example.com",
+    "LEADER_PASSWORD=leader password",
+    "MAIL_FROM=notebook@example.com",
+    "SMTP={scenarios.mail_relay_address("smtp")}",
+  ]
   scenarios.run(main.main, settings: settings, scene)
 }
 
@@ -15,4 +22,35 @@ pub fn try_log_in(name: Str, password: Str) -> Reply {
 
 pub fn log_in(name: Str) -> TestClient {
   as_user(name).with_login(try_log_in(name, "{name} password"))
+}
+
+// Returns the new season's path.
+pub fn start_season(leader: TestClient, name: Str) -> Text {
+  id = leader.post("/seasons", json.object().put("name", name).finish()).text_at("id")
+  "/seasons/{id}"
+}
+
+pub fn enrol(leader: TestClient, season: Str, name: Str) -> Reply {
+  leader.post("{season}/students", json.object().put("email", "{name}@example.com").finish())
+}
+
+// Returns the code in the mail that `act` causes to be sent to this person.
+pub fn mailed_code(name: Str, act: fn()) -> Text {
+  since = checkpoint()
+  act()
+  to_them = "MAIL {name}@example.com"
+  expect becomes_true(20s, () => not since.outgoing_calls(to_them).is_empty())
+  body = last_as_reply(since.outgoing_calls(to_them)).body
+  body.words().last() else panic("the mail ends with its code")
+}
+
+pub fn set_password(code: Str, password: Str) -> Reply {
+  anonymous().post("/reset", json.object().put("code", code).put("password", password).finish())
+}
+
+// Enrols someone new, who accepts the invitation and logs in.
+pub fn student(leader: TestClient, season: Str, name: Str) -> TestClient {
+  code = mailed_code(name, () => { expect enrol(leader, season, name).status() == 201 })
+  expect set_password(code, "{name} password").status() == 204
+  log_in(name)
 }

@@ -7,17 +7,20 @@ import system
 import server/auth
 import server/config
 import server/http
+import server/mail
 import server/members
 import server/saved_state
+import ./account_mail
 import ./accounts
 import ./bearings
 import ./seasons
 import ./state { database, leader_role }
 
-fn add_routes(edit router: http.Router<Text>) {
+fn add_routes(edit router: http.Router<Text>, mail_sender: Str) {
   accounts.add_routes(edit router)
   bearings.add_routes(edit router)
   seasons.add_routes(edit router)
+  router.background(() => account_mail.send_codes(mail_sender))
   router.health("/healthz", () => true)
 }
 
@@ -37,19 +40,24 @@ fn main() {
 
   // Check the settings first, since opening the data may upgrade it, and that can't be undone.
   http_config.validate(host)
+  mail_sender = account_mail.sender()
+  _ = account_mail.relay()
+
   store_options = saved_state.Options { members: members.Options { names: :emails } }
   with saved_state.Store = database.open(store_options) {
     members.add_admin_from_env("LEADER_EMAIL", "LEADER_PASSWORD", database, role: leader_role)
     cores.each(config.core_count(port), _ => {
-      http.serve(
-        host,
-        port,
-        http_config,
-        sign_in,
-        http.coded_errors,
-        add_routes,
-        store: database.upkeep(),
-      )
+      with mail.Transport = account_mail.relay() {
+        http.serve(
+          host,
+          port,
+          http_config,
+          sign_in,
+          http.coded_errors,
+          router => add_routes(edit router, mail_sender),
+          store: database.upkeep(),
+        )
+      }
     })
   }
 }

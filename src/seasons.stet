@@ -1,11 +1,20 @@
-// The routes for seasons.
+// The routes for seasons, and for who is enrolled in each.
+import error
 import json { Json }
-import server/http { Created, Reply, Request, Response, Staff }
+import server/http { Created, Reply, Request, Response, SignedIn, Staff }
+import server/members
+import server/password_reset
 import server/verbs { Verbs }
 import ./access
-import ./state { database, Name, Season }
+import ./state { database, Enrolment, Name, Season }
 
-pub fn add_routes(edit router: http.Router<Text>) { router.write("POST /seasons", create) }
+pub fn add_routes(edit router: http.Router<Text>) {
+  router.write("POST /seasons", create)
+  router.read("GET /seasons", list)
+  router.write("POST /seasons/:season/students", enrol)
+  router.read("GET /seasons/:season/students", list_students)
+  router.write("DELETE /seasons/:season/students/:id", remove_student)
+}
 
 data NewSeason is Json { name: Name }
 data SeasonView is Json { id: Text, name: Text }
@@ -16,5 +25,63 @@ fn create(leader: Staff<Text>, request: Request, new: NewSeason) -> Response {
     id = tx.new_id()
     state.seasons.insert(id, Season { name: new.name })
     Created(SeasonView { id, name: new.name }).respond()
+  })
+}
+
+data SeasonList is Json { seasons: List<SeasonView> }
+
+fn list(caller: SignedIn<Text>, request: Request) -> SeasonList {
+  database.read(request, state => {
+    var seasons = List<SeasonView>()
+    for row in state.seasons.all() {
+      if access.may_open(state, row.key(), caller.id, caller.role) {
+        seasons.push(SeasonView { id: row.key(), name: row.value().name })
+      }
+    }
+
+    SeasonList { seasons }
+  })
+}
+
+data NewStudent is Json { email: Text }
+data StudentView is Json { id: Text, email: Text }
+
+// Someone who has no password yet is mailed a code to choose one, so enrolling them again replaces
+// a lost or expired invitation. A student from an earlier season keeps their account.
+fn enrol(leader: Staff<Text>, request: Request, season: Str, new: NewStudent) -> Response {
+  database.write(request, leader, (state, tx) => {
+    access.check_leader(tx)
+    access.check_may_open(state, season, tx.user_id, tx.role)
+    student = match tx.members.by_name(new.email) {
+      some(member) if not member.invited => member
+      else => password_reset.invite(edit tx, new.email, members.as_staff(leader), database)
+    }
+
+    state.enrolments.put((season, student.id), Enrolment { email: student.name })
+    Created(StudentView { id: student.id, email: student.name }).respond()
+  })
+}
+
+data StudentList is Json { students: List<StudentView> }
+
+fn list_students(leader: Staff<Text>, request: Request, season: Str) -> StudentList {
+  database.read(request, state => {
+    access.check_may_open(state, season, leader.id, leader.role)
+    var students = List<StudentView>()
+    for row in state.enrolments.all().under(season) {
+      students.push(StudentView { id: row.key().1, email: row.value().email })
+    }
+
+    StudentList { students }
+  })
+}
+
+// They keep their account, which may be enrolled in another season.
+fn remove_student(leader: Staff<Text>, request: Request, season: Str, id: Str) -> Response {
+  database.write(request, leader, (state, tx) => {
+    access.check_leader(tx)
+    if not state.enrolments.has((season, id)) { fail error.not_found() }
+    state.enrolments.remove((season, id))
+    http.empty(204)
   })
 }

@@ -11,20 +11,32 @@ pub type Name = Text
 // Each season has one notebook.
 pub data Season { name: Name }
 
-pub type State { pub seasons: store.Table<Text, Season> = store.Table() }
+pub data Enrolment { email: Text }
+
+pub type State {
+  pub seasons: store.Table<Text, Season> = store.Table(),
+  pub enrolments: store.Table<(Text, Text), Enrolment> = store.Table(),  // by season and member
+}
+
 pub State is store.Tables
 
 pub const database = saved_state.Database<State>.new()
 
 pub State is saved_state.Stored {
   keeps_members = true
+  keeps_jobs = true  // for the mail that's waiting to be sent
 
   fn rules(before: State, after: State, edit tx: Tx) {
-    State { seasons } = after  // A new table won't compile until it's listed here.
+    State { seasons, enrolments } = after  // A new table won't compile until it's listed here.
     is_leader = tx.role >= leader_role
 
     seasons_by_leader = seasons.all_changes(before.seasons, (_, _, _) => is_leader)
     kept_seasons = tx.keeps_rule("only the leader can change a season", seasons_by_leader)
     proved require kept_seasons
+
+    enrolled_by_leader = enrolments.all_changes(before.enrolments, (_, _, _) => is_leader)
+    kept_enrolments =
+      tx.keeps_rule("only the leader can change who is enrolled", enrolled_by_leader)
+    proved require kept_enrolments
   }
 }

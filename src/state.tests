@@ -5,6 +5,7 @@
 fn is_allowed(user_id: Str, make_edit: fn(edit State)) -> Bool {
   var before = State {}
   before.seasons.insert("spring", Season { name: "Spring" })
+  for student in ["ann", "bo"] { enrol(edit before, student) }
 
   role = if user_id == "leader" { leader_role } else { 0 }
   var after = copy before, tx = saved_state.fake_tx(user_id, Moment.epoch(), role: role)
@@ -17,4 +18,14 @@ test "only the leader can change a season" {
   expect is_allowed("leader", state => state.seasons.insert("autumn", Season { name: "Autumn" }))
   expect not is_allowed("ann", state => state.seasons.insert("autumn", Season { name: "Autumn" }))
   expect not is_allowed("ann", state => state.seasons.remove("spring"))
+}
+
+fn enrol(edit state: State, student: Str) {
+  state.enrolments.insert(("spring", student), Enrolment { email: "{student}@example.com" })
+}
+
+test "only the leader can change who is enrolled" {
+  expect is_allowed("leader", state => enrol(edit state, "cy"))
+  expect not is_allowed("cy", state => enrol(edit state, "cy"))
+  expect not is_allowed("ann", state => state.enrolments.remove(("spring", "bo")))
 }

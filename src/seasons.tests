@@ -1,0 +1,78 @@
+import tasks
+import server/scenarios { checkpoint, consistently, day, move_clock }
+import ./course {
+  log_in, mailed_code, set_password, start_season, student, try_log_in, with_server,
+}
+
+test "a student is invited by mail, and sees only their own season" with scenarios {
+  with_server(() => {
+    leader = log_in("leader")
+    (spring, _) = (start_season(leader, "Spring"), start_season(leader, "Autumn"))
+    code = mailed_code("ann", () => { _ = course.enrol(leader, spring, "ann") })
+    expect try_log_in("ann", "ann password").status() == 401
+    expect set_password(code, "ann password").status() == 204
+    expect set_password(code, "a thief's password").status() == 403
+
+    seen = log_in("ann").get("/seasons")
+    expect seen.int_at("seasons.size") == 1 and seen.text_at("seasons.0.name") == "Spring"
+    expect leader.get("/seasons").int_at("seasons.size") == 2
+    expect leader.get("{spring}/students").text_at("students.0.email") == "ann@example.com"
+  })
+}
+
+test "a returning student keeps their password, however their address is spelled" with scenarios {
+  with_server(() => {
+    leader = log_in("leader")
+    ann = student(leader, start_season(leader, "Spring"), "ann")
+    since = checkpoint()
+    expect course.enrol(leader, start_season(leader, "Autumn"), "ANN").status() == 201
+    expect ann.get("/seasons").int_at("seasons.size") == 2
+    expect consistently(20s, () => since.outgoing_calls("MAIL").is_empty())
+  })
+}
+
+test "enrolling someone again replaces an invitation that has expired" with scenarios {
+  with_server(() => {
+    leader = log_in("leader")
+    spring = start_season(leader, "Spring")
+    first = mailed_code("ann", () => { _ = course.enrol(leader, spring, "ann") })
+    move_clock(day * 8)
+    expect set_password(first, "ann password").status() == 403
+
+    ann = student(leader, spring, "ann")
+    expect ann.get("/seasons").int_at("seasons.size") == 1
+    expect leader.get("{spring}/students").int_at("students.size") == 1
+  })
+}
+
+test "two enrolments of one address at once make one student" with scenarios {
+  with_server(() => {
+    leader = log_in("leader")
+    spring = start_season(leader, "Spring")
+    ids = simulate(only: [], () => {
+      tasks.map_index(2, _ => course.enrol(leader, spring, "ann").text_at("id"))
+    })
+
+    expect ids[0] == ids[1] and leader.get("{spring}/students").int_at("students.size") == 1
+  })
+}
+
+test "only the leader manages a season's students" with scenarios {
+  with_server(() => {
+    leader = log_in("leader")
+    spring = start_season(leader, "Spring")
+    ann = student(leader, spring, "ann")
+    place = "{spring}/students/{leader.get("{spring}/students").text_at("students.0.id")}"
+    expect course.enrol(ann, spring, "bo").status() == 403
+    expect ann.get("{spring}/students").status() == 403
+    expect ann.delete(place).status() == 403
+    expect ann.post("/seasons", `{"name":"Mine"}`).status() == 403
+
+    expect course.enrol(leader, "/seasons/unknown", "bo").status() == 404
+    expect leader.post("{spring}/students", `{"email":"not an address"}`).status() == 400
+
+    expect leader.delete(place).status() == 204
+    expect leader.delete(place).status() == 404
+    expect ann.get("/seasons").int_at("seasons.size") == 0
+  })
+}
