@@ -54,3 +54,7 @@ pub fn student(leader: TestClient, season: Str, name: Str) -> TestClient {
   expect set_password(code, "{name} password").status() == 204
   log_in(name)
 }
+
+pub fn forget_password(name: Str) -> Reply {
+  anonymous().post("/forgot", json.object().put("name", "{name}@example.com").finish())
+}
