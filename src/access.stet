@@ -1,7 +1,8 @@
 // Who may do what.
 import error
+import server/http { SignedIn }
 import server/saved_state { Tx }
-import ./state { leader_role, State }
+import ./state { leader_role, Measurement, State }
 
 // A route's `Staff` caller was checked before its change began. This asks the change itself, which
 // is what the proofs of `State.rules` go by.
@@ -19,4 +20,14 @@ pub fn may_open(state: State, season: Str, member_id: Str, role: Int) -> Bool {
 // Another season gets 404, as if it didn't exist.
 pub fn check_may_open(state: State, season: Str, member_id: Str, role: Int) {
   if not may_open(state, season, member_id, role) { fail error.not_found() }
+}
+
+pub fn measurement_to_read(
+  state: State,
+  caller: SignedIn<Text>,
+  season: Str,
+  id: Str,
+) -> Measurement {
+  check_may_open(state, season, caller.id, caller.role)
+  error.found(state.measurements.get((season, id)))
 }

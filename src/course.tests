@@ -58,3 +58,23 @@ pub fn student(leader: TestClient, season: Str, name: Str) -> TestClient {
 pub fn forget_password(name: Str) -> Reply {
   anonymous().post("/forgot", json.object().put("name", "{name}@example.com").finish())
 }
+
+// The body of a request to record a measurement. `strike` is JSON, so that it can be of any type.
+pub fn reading(outcrop: Str, easting: Int, northing: Int, strike: Str, dip: Int) -> Text {
+  place = "\"easting\":{easting},\"northing\":{northing}"
+  "\{\"outcrop\":{json.quote(outcrop)},{place},\"strike\":{strike},\"dip\":{dip}}"
+}
+
+// Records a bed, and returns the measurement's path.
+pub fn measure(
+  person: TestClient,
+  season: Str,
+  outcrop: Str,
+  easting: Int = 0,
+  northing: Int = 0,
+  strike: Int = 30,
+  dip: Int = 45,
+) -> Text {
+  saved = person.post("{season}/measurements", reading(outcrop, easting, northing, "{strike}", dip))
+  "{season}/measurements/{saved.text_at("id")}"
+}

@@ -13,6 +13,7 @@ import server/saved_state
 import ./account_mail
 import ./accounts
 import ./bearings
+import ./measurements
 import ./seasons
 import ./state { database, leader_role }
 
@@ -20,6 +21,7 @@ fn add_routes(edit router: http.Router<Text>, mail_sender: Str) {
   accounts.add_routes(edit router)
   bearings.add_routes(edit router)
   seasons.add_routes(edit router)
+  measurements.add_routes(edit router)
   router.background(() => account_mail.send_codes(mail_sender))
   router.health("/healthz", () => true)
 }

@@ -1,21 +1,35 @@
 // The stored data, and the rules that every change to it has to follow.
 import server/saved_state { Tx }
 import server/store
+import ./compass { Bearing }
+import ./dips { Dip }
+import ./grid { Point }
 
 // The lowest role that makes a member a course leader. A student's is 0.
 pub const leader_role = 1
 
+pub const max_measurements = 20_000  // in one season
+
 pub type Name = Text
   where not it.is_blank() and it.char_count() <= 200, "must have 1 to 200 characters"
+
+pub type Notes = Text where it.char_count() <= 4_000, "must have at most 4,000 characters"
 
 // Each season has one notebook.
 pub data Season { name: Name }
 
 pub data Enrolment { email: Text }
 
+// What a student observed at an outcrop.
+pub data Reading { outcrop: Name, place: Point, strike: Bearing, dip: Dip, notes: Notes }
+
+// The author's address is kept here, since their work stays in the notebook if they leave it.
+pub data Measurement { author_id: Text, author_email: Text, recorded_at: Moment, reading: Reading }
+
 pub type State {
   pub seasons: store.Table<Text, Season> = store.Table(),
-  pub enrolments: store.Table<(Text, Text), Enrolment> = store.Table(),  // by season and member
+  pub enrolments: store.Table<(Text, Text), Enrolment> = store.Table(),      // by season and member
+  pub measurements: store.Table<(Text, Text), Measurement> = store.Table(),  // by season and id
 }
 
 pub State is store.Tables
@@ -27,7 +41,8 @@ pub State is saved_state.Stored {
   keeps_jobs = true  // for the mail that's waiting to be sent
 
   fn rules(before: State, after: State, edit tx: Tx) {
-    State { seasons, enrolments } = after  // A new table won't compile until it's listed here.
+    // A new table won't compile until it's listed here.
+    State { seasons, enrolments, measurements } = after
     is_leader = tx.role >= leader_role
 
     seasons_by_leader = seasons.all_changes(before.seasons, (_, _, _) => is_leader)
@@ -38,5 +53,26 @@ pub State is saved_state.Stored {
     kept_enrolments =
       tx.keeps_rule("only the leader can change who is enrolled", enrolled_by_leader)
     proved require kept_enrolments
+
+    written_by_students = measurements.all_changes(before.measurements, ((season, _), _, _) => {
+      is_leader or before.enrolments.has((season, tx.user_id))
+    })
+
+    kept_notebooks = tx.keeps_rule(
+      "only the leader and a season's students can write in its notebook",
+      written_by_students,
+    )
+    proved require kept_notebooks
+
+    // A request may break this rule, so it has a message for the client, and isn't one to prove.
+    within_limit = measurements.all_changes(before.measurements, ((season, _), _, _) => {
+      measurements.count_under(season) <= max_measurements
+    })
+
+    tx.guard_rule(
+      "a notebook has at most 20,000 measurements",
+      within_limit,
+      message: "This season's notebook is full.",
+    )
   }
 }

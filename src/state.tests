@@ -6,6 +6,7 @@ fn is_allowed(user_id: Str, make_edit: fn(edit State)) -> Bool {
   var before = State {}
   before.seasons.insert("spring", Season { name: "Spring" })
   for student in ["ann", "bo"] { enrol(edit before, student) }
+  record(edit before, "spring", "quarry", "ann")
 
   role = if user_id == "leader" { leader_role } else { 0 }
   var after = copy before, tx = saved_state.fake_tx(user_id, Moment.epoch(), role: role)
@@ -28,4 +29,30 @@ test "only the leader can change who is enrolled" {
   expect is_allowed("leader", state => enrol(edit state, "cy"))
   expect not is_allowed("cy", state => enrol(edit state, "cy"))
   expect not is_allowed("ann", state => state.enrolments.remove(("spring", "bo")))
+}
+
+fn record(edit state: State, season: Str, id: Str, author: Str) {
+  place = Point { easting: 0, northing: 0 }
+  reading = Reading { outcrop: id, place, strike: Bearing(30), dip: 45, notes: "" }
+  state.measurements.put((season, id), Measurement {
+    author_id: author,
+    author_email: "",
+    recorded_at: Moment.epoch(),
+    reading,
+  })
+}
+
+test "only the leader and a season's students can write in its notebook" {
+  expect is_allowed("bo", state => record(edit state, "spring", "cliff", "bo"))
+  expect is_allowed("leader", state => record(edit state, "spring", "cliff", "leader"))
+  expect not is_allowed("cy", state => record(edit state, "spring", "cliff", "cy"))
+  expect not is_allowed("bo", state => record(edit state, "autumn", "cliff", "bo"))
+}
+
+test "a notebook has at most 20,000 measurements" {
+  expect is_allowed("bo", state => for i in 1..20_000 { record(edit state, "spring", "{i}", "bo") })
+  expect not is_allowed(
+    "bo",
+    state => for i in 0..20_000 { record(edit state, "spring", "{i}", "bo") },
+  )
 }

@@ -1,0 +1,107 @@
+// The routes for the measurements in a season's notebook.
+import json { Json }
+import server/http { Created, Reply, Request, Response, SignedIn }
+import server/verbs { Verbs }
+import ./access
+import ./bearings { BearingView, SentBearing }
+import ./compass
+import ./dips { Dip }
+import ./grid { Coordinate, Point }
+import ./state { database, Measurement, Name, Notes, Reading }
+
+pub fn add_routes(edit router: http.Router<Text>) {
+  router.write("POST /seasons/:season/measurements", record)
+  router.read("GET /seasons/:season/measurements", list)
+  router.read("GET /seasons/:season/measurements/:id", show)
+}
+
+data SentReading is Json {
+  outcrop: Name,
+  easting: Coordinate,
+  northing: Coordinate,
+  strike: SentBearing,
+  dip: Dip,
+  notes: Notes = "",
+}
+
+fn SentReading.reading(self) -> Reading {
+  Reading {
+    outcrop: @outcrop,
+    place: Point { easting: @easting, northing: @northing },
+    strike: @strike.bearing,
+    dip: @dip,
+    notes: @notes,
+  }
+}
+
+data MeasurementView is Json {
+  id: Text,
+  outcrop: Text,
+  easting: Int,
+  northing: Int,
+  strike: BearingView,
+  dip: Int,
+  dip_direction: BearingView,
+  notes: Text,
+  recorded_by: Text,
+  recorded_at: Moment,
+}
+
+fn view(id: Str, measurement: Measurement) -> MeasurementView {
+  claim result.dip_direction.azimuth == (result.strike.azimuth + 90) % 360
+
+  reading = measurement.reading
+  MeasurementView {
+    id,
+    outcrop: reading.outcrop,
+    easting: reading.place.easting,
+    northing: reading.place.northing,
+    strike: BearingView(reading.strike),
+    dip: reading.dip,
+    dip_direction: BearingView(compass.dip_direction(reading.strike)),
+    notes: reading.notes,
+    recorded_by: measurement.author_email,
+    recorded_at: measurement.recorded_at,
+  }
+}
+
+fn record(caller: SignedIn<Text>, request: Request, season: Str, sent: SentReading) -> Response {
+  database.write(request, caller, (state, tx) => {
+    access.check_may_open(state, season, tx.user_id, tx.role)
+    author = tx.members.get(tx.user_id) else panic("a signed-in caller is a member")
+    measurement = Measurement {
+      author_id: tx.user_id,
+      author_email: author.name,
+      recorded_at: tx.now,
+      reading: sent.reading(),
+    }
+
+    id = tx.new_id()
+    state.measurements.insert((season, id), measurement)
+    Created(view(id, measurement)).respond()
+  })
+}
+
+type PageSize = Int where 1 <= it <= 1_000
+data WantedPage is http.Query { from: Text = "", limit: PageSize = 100 }
+
+data MeasurementPage { measurements: List<MeasurementView>, next: Text? }
+MeasurementPage is Json { writes_null = true }
+
+fn list(
+  caller: SignedIn<Text>,
+  request: Request,
+  season: Str,
+  wanted: WantedPage,
+) -> MeasurementPage {
+  database.read(request, state => {
+    access.check_may_open(state, season, caller.id, caller.role)
+    rows = state.measurements.all().under(season)
+    page = rows.page(wanted.from, wanted.limit, ((_, id), measurement) => view(id, measurement))
+    MeasurementPage { measurements: page.items, next: page.next }
+  })
+}
+
+fn show(caller: SignedIn<Text>, request: Request, season: Str, id: Str) -> MeasurementView {
+  database.read(request, state => view(id, access.measurement_to_read(state, caller, season, id)))
+}

@@ -1,0 +1,92 @@
+import tasks
+import server/scenarios { anonymous }
+import ./course { log_in, measure, start_season, student, with_server }
+
+test "a strike in either notation is kept in both, for the whole season to see" with scenarios {
+  with_server(() => {
+    leader = log_in("leader")
+    spring = start_season(leader, "Spring")
+    (ann, bo) = (student(leader, spring, "ann"), student(leader, spring, "bo"))
+    for strike in ["210", `"210"`, `"S30W"`] {
+      saved = ann.post("{spring}/measurements", course.reading("Mill Quarry", 500, -20, strike, 45))
+      expect saved.status() == 201
+
+      seen = bo.get("{spring}/measurements/{saved.text_at("id")}")
+      expect seen.body == saved.body
+      expect seen.json_at("strike") == `{"azimuth":210,"quadrant":"S30W"}`
+      expect seen.json_at("dip_direction") == `{"azimuth":300,"quadrant":"N60W"}`
+      expect (seen.int_at("easting"), seen.int_at("northing"), seen.int_at("dip")) == (500, -20, 45)
+      expect seen.text_at("outcrop") == "Mill Quarry"
+      expect seen.text_at("recorded_by") == "ann@example.com"
+    }
+  })
+}
+
+test "a reading that's out of range is refused" with scenarios {
+  with_server(() => {
+    leader = log_in("leader")
+    path = "{start_season(leader, "Spring")}/measurements"
+    for strike in ["360", "-1", "30.5", `"N91E"`, `""`, "null"] {
+      expect leader.post(path, course.reading("A", 0, 0, strike, 45)).status() == 400
+    }
+
+    for dip in [-1, 91] {
+      expect leader.post(path, course.reading("A", 0, 0, "30", dip)).status() == 400
+    }
+
+    expect leader.post(path, course.reading("", 0, 0, "30", 45)).status() == 400
+    expect leader.post(path, course.reading("A", 100_000_001, 0, "30", 45)).status() == 400
+    expect leader.get(path).int_at("measurements.size") == 0
+  })
+}
+
+test "a notebook is listed in pages, oldest first" with scenarios {
+  with_server(() => {
+    leader = log_in("leader")
+    spring = start_season(leader, "Spring")
+    for outcrop in ["C", "A", "B"] { _ = measure(leader, spring, outcrop) }
+
+    first = leader.get("{spring}/measurements?limit=2")
+    expect first.text_at("measurements.0.outcrop") == "C"
+    expect first.text_at("measurements.1.outcrop") == "A"
+    rest = leader.get("{spring}/measurements?limit=2&from={first.text_at("next")}")
+    expect rest.text_at("measurements.0.outcrop") == "B" and rest.json_at("next") == "null"
+  })
+}
+
+test "a notebook is closed to other seasons' students" with scenarios {
+  with_server(() => {
+    leader = log_in("leader")
+    spring = start_season(leader, "Spring")
+    quarry = measure(leader, spring, "Mill Quarry")
+    cy = student(leader, start_season(leader, "Autumn"), "cy")
+    expect cy.get(quarry).status() == 404
+    expect cy.get("{spring}/measurements").status() == 404
+    expect cy.post("{spring}/measurements", course.reading("A", 0, 0, "30", 45)).status() == 404
+    expect anonymous().get(quarry).status() == 401
+  })
+}
+
+test "whatever fails, an accepted measurement is kept, and a retry doesn't save it twice"
+    with scenarios {
+  set_time_limit(5m)
+  with_server(() => {
+    leader = log_in("leader")
+    spring = start_season(leader, "Spring")
+    people = [student(leader, spring, "ann"), student(leader, spring, "bo")]
+    replies = simulate(() => tasks.map_index(2, i => record_once(people[i], spring)))
+
+    saved = leader.get("{spring}/measurements")
+    for reply in replies {
+      if reply.end is :status(201) { expect saved.contains(reply.text_at("id")) }
+    }
+
+    for person in people { expect record_once(person, spring).status() == 201 }
+    expect leader.get("{spring}/measurements").int_at("measurements.size") == 2
+  })
+}
+
+fn record_once(person: scenarios.TestClient, season: Str) -> scenarios.Reply {
+  body = course.reading("Mill Quarry", 0, 0, "30", 45)
+  person.with_header("idempotency-key", "quarry").post("{season}/measurements", body)
+}
