@@ -31,3 +31,13 @@ pub fn measurement_to_read(
   check_may_open(state, season, caller.id, caller.role)
   error.found(state.measurements.get((season, id)))
 }
+
+pub fn measurement_to_change(state: State, tx: Tx, season: Str, id: Str) -> Measurement {
+  check_may_open(state, season, tx.user_id, tx.role)
+  measurement = error.found(state.measurements.get((season, id)))
+  if measurement.author_id != tx.user_id and tx.role < leader_role {
+    fail error.forbidden("only its author or the course leader can change a measurement")
+  }
+
+  measurement
+}

@@ -13,6 +13,8 @@ pub fn add_routes(edit router: http.Router<Text>) {
   router.write("POST /seasons/:season/measurements", record)
   router.read("GET /seasons/:season/measurements", list)
   router.read("GET /seasons/:season/measurements/:id", show)
+  router.write("PUT /seasons/:season/measurements/:id", correct)
+  router.write("DELETE /seasons/:season/measurements/:id", delete)
 }
 
 data SentReading is Json {
@@ -104,4 +106,27 @@ fn list(
 
 fn show(caller: SignedIn<Text>, request: Request, season: Str, id: Str) -> MeasurementView {
   database.read(request, state => view(id, access.measurement_to_read(state, caller, season, id)))
+}
+
+fn correct(
+  caller: SignedIn<Text>,
+  request: Request,
+  season: Str,
+  id: Str,
+  sent: SentReading,
+) -> Response {
+  database.write(request, caller, (state, tx) => {
+    var measurement = access.measurement_to_change(state, tx, season, id)
+    measurement.reading = sent.reading()
+    state.measurements.put((season, id), measurement)
+    http.json_of(200, view(id, measurement))
+  })
+}
+
+fn delete(caller: SignedIn<Text>, request: Request, season: Str, id: Str) -> Response {
+  database.write(request, caller, (state, tx) => {
+    _ = access.measurement_to_change(state, tx, season, id)
+    state.measurements.remove((season, id))
+    http.empty(204)
+  })
 }

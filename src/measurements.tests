@@ -67,6 +67,58 @@ test "a notebook is closed to other seasons' students" with scenarios {
   })
 }
 
+test "only its author or the leader corrects or deletes a measurement" with scenarios {
+  with_server(() => {
+    leader = log_in("leader")
+    spring = start_season(leader, "Spring")
+    (ann, bo) = (student(leader, spring, "ann"), student(leader, spring, "bo"))
+    quarry = measure(ann, spring, "Mill Quarry", strike: 30)
+    corrected = course.reading("Mill Quarry", 0, 0, `"S30W"`, 80)
+    expect bo.put(quarry, corrected).status() == 403
+    expect bo.delete(quarry).status() == 403
+
+    expect leader.put(quarry, corrected).status() == 200
+    seen = bo.get(quarry)
+    expect seen.int_at("dip_direction.azimuth") == 300 and seen.int_at("dip") == 80
+    expect seen.text_at("recorded_by") == "ann@example.com"
+
+    expect ann.put(quarry, course.reading("Mill Quarry", 0, 0, "30", 5)).int_at("dip") == 5
+    expect ann.delete(quarry).status() == 204
+    expect ann.get(quarry).status() == 404
+  })
+}
+
+test "a removed student's work stays, and they can no longer reach it" with scenarios {
+  with_server(() => {
+    leader = log_in("leader")
+    spring = start_season(leader, "Spring")
+    ann = student(leader, spring, "ann")
+    quarry = measure(ann, spring, "Mill Quarry")
+    ann_id = leader.get("{spring}/students").text_at("students.0.id")
+    expect leader.delete("{spring}/students/{ann_id}").status() == 204
+
+    expect ann.get(quarry).status() == 404 and ann.delete(quarry).status() == 404
+    expect leader.get(quarry).text_at("recorded_by") == "ann@example.com"
+  })
+}
+
+test "a correction that races a deletion doesn't bring the measurement back" with scenarios {
+  with_server(() => {
+    leader = log_in("leader")
+    spring = start_season(leader, "Spring")
+    ann = student(leader, spring, "ann")
+    quarry = measure(ann, spring, "Mill Quarry")
+    (_, deleted) = simulate(
+      only: [],
+      () => tasks.all(
+        () => ann.put(quarry, course.reading("Mill Quarry", 0, 0, "40", 10)).status(),
+        () => leader.delete(quarry).status(),
+      ),
+    )
+    expect deleted == 204 and leader.get(quarry).status() == 404
+  })
+}
+
 test "whatever fails, an accepted measurement is kept, and a retry doesn't save it twice"
     with scenarios {
   set_time_limit(5m)

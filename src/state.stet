@@ -64,6 +64,22 @@ pub State is saved_state.Stored {
     )
     proved require kept_notebooks
 
+    changed_by_author = measurements.all_old_rows(before.measurements, measurement => {
+      is_leader or measurement.author_id == tx.user_id
+    })
+
+    kept_work =
+      tx.keeps_rule("only its author or the leader can change a measurement", changed_by_author)
+    proved require kept_work
+
+    true_author = measurements.all_new_values(
+      before.measurements,
+      measurement => measurement.author_id,
+      id => id == tx.user_id,
+    )
+    kept_authors = tx.keeps_rule("a measurement's author is who recorded it", true_author)
+    proved require kept_authors
+
     // A request may break this rule, so it has a message for the client, and isn't one to prove.
     within_limit = measurements.all_changes(before.measurements, ((season, _), _, _) => {
       measurements.count_under(season) <= max_measurements

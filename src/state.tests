@@ -49,6 +49,20 @@ test "only the leader and a season's students can write in its notebook" {
   expect not is_allowed("bo", state => record(edit state, "autumn", "cliff", "bo"))
 }
 
+test "only its author or the leader can change a measurement" {
+  for (user, may) in [("ann", true), ("leader", true), ("bo", false)] {
+    expect is_allowed(user, state => state.measurements.remove(("spring", "quarry"))) == may
+    expect is_allowed(user, state => {
+      _ = state.measurements.update(("spring", "quarry"), it => { it.reading.dip = 5 })
+    }) == may
+  }
+}
+
+test "a measurement's author is who recorded it" {
+  expect not is_allowed("bo", state => record(edit state, "spring", "cliff", "ann"))
+  expect not is_allowed("leader", state => record(edit state, "spring", "quarry", "bo"))
+}
+
 test "a notebook has at most 20,000 measurements" {
   expect is_allowed("bo", state => for i in 1..20_000 { record(edit state, "spring", "{i}", "bo") })
   expect not is_allowed(
