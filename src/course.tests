@@ -78,3 +78,14 @@ pub fn measure(
   saved = person.post("{season}/measurements", reading(outcrop, easting, northing, "{strike}", dip))
   "{season}/measurements/{saved.text_at("id")}"
 }
+
+// Bytes that begin as a JPEG does.
+pub fn jpeg(contents: Str) -> List<u8> {
+  var bytes: List<u8> = [0xff, 0xd8, 0xff, 0xe0]
+  bytes.extend(contents)
+  bytes
+}
+
+pub fn attach_photo(person: TestClient, measurement: Str, contents: Str) -> Reply {
+  person.call_with_bytes("POST", "{measurement}/photos", jpeg(contents))
+}

@@ -14,6 +14,7 @@ import ./account_mail
 import ./accounts
 import ./bearings
 import ./measurements
+import ./photos
 import ./seasons
 import ./state { database, leader_role }
 
@@ -22,6 +23,7 @@ fn add_routes(edit router: http.Router<Text>, mail_sender: Str) {
   bearings.add_routes(edit router)
   seasons.add_routes(edit router)
   measurements.add_routes(edit router)
+  photos.add_routes(edit router)
   router.background(() => account_mail.send_codes(mail_sender))
   router.health("/healthz", () => true)
 }
@@ -45,7 +47,11 @@ fn main() {
   mail_sender = account_mail.sender()
   _ = account_mail.relay()
 
-  store_options = saved_state.Options { members: members.Options { names: :emails } }
+  store_options = saved_state.Options {
+    members: members.Options { names: :emails },
+    files: photos.quotas,
+  }
+
   with saved_state.Store = database.open(store_options) {
     members.add_admin_from_env("LEADER_EMAIL", "LEADER_PASSWORD", database, role: leader_role)
     cores.each(config.core_count(port), _ => {

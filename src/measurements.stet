@@ -7,6 +7,7 @@ import ./bearings { BearingView, SentBearing }
 import ./compass
 import ./dips { Dip }
 import ./grid { Coordinate, Point }
+import ./photos { PhotoView }
 import ./state { database, Measurement, Name, Notes, Reading }
 
 pub fn add_routes(edit router: http.Router<Text>) {
@@ -45,6 +46,7 @@ data MeasurementView is Json {
   dip: Int,
   dip_direction: BearingView,
   notes: Text,
+  photos: List<PhotoView>,
   recorded_by: Text,
   recorded_at: Moment,
 }
@@ -62,6 +64,7 @@ fn view(id: Str, measurement: Measurement) -> MeasurementView {
     dip: reading.dip,
     dip_direction: BearingView(compass.dip_direction(reading.strike)),
     notes: reading.notes,
+    photos: measurement.photos.map(photo => PhotoView(photo)),
     recorded_by: measurement.author_email,
     recorded_at: measurement.recorded_at,
   }

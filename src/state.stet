@@ -1,4 +1,5 @@
 // The stored data, and the rules that every change to it has to follow.
+import server/attachments
 import server/saved_state { Tx }
 import server/store
 import ./compass { Bearing }
@@ -9,6 +10,7 @@ import ./grid { Point }
 pub const leader_role = 1
 
 pub const max_measurements = 20_000  // in one season
+pub const max_photos = 20            // of one measurement
 
 pub type Name = Text
   where not it.is_blank() and it.char_count() <= 200, "must have 1 to 200 characters"
@@ -23,8 +25,16 @@ pub data Enrolment { email: Text }
 // What a student observed at an outcrop.
 pub data Reading { outcrop: Name, place: Point, strike: Bearing, dip: Dip, notes: Notes }
 
+pub data Photo { id: Text, media_type: Text, file: attachments.File }
+
 // The author's address is kept here, since their work stays in the notebook if they leave it.
-pub data Measurement { author_id: Text, author_email: Text, recorded_at: Moment, reading: Reading }
+pub data Measurement {
+  author_id: Text,
+  author_email: Text,
+  recorded_at: Moment,
+  reading: Reading,
+  photos: List<Photo> = [],
+}
 
 pub type State {
   pub seasons: store.Table<Text, Season> = store.Table(),
@@ -38,6 +48,7 @@ pub const database = saved_state.Database<State>.new()
 
 pub State is saved_state.Stored {
   keeps_members = true
+  keeps_files = true
   keeps_jobs = true  // for the mail that's waiting to be sent
 
   fn rules(before: State, after: State, edit tx: Tx) {
