@@ -1,6 +1,71 @@
-// Points on a map's grid.
+// Points and lines on a map's grid.
+part grid_proofs
+
+import ./dips { Degrees, Trend }
 
 // In metres. The range is wide enough for any grid, even one that puts its zone's number in front.
 pub type Coordinate = Int where -100_000_000 <= it <= 100_000_000
 
 pub data Point { easting: Coordinate, northing: Coordinate }
+
+// In metres. The limit is more than the distance between any two points.
+pub type Distance = Int where 0 <= it <= 300_000_000
+
+pub data Line { start: Point, end: Point } where start != end
+
+// The step from one point to another, in metres.
+type Span = Int where -200_000_000 <= it <= 200_000_000
+data Step { east: Span, north: Span }
+
+fn step(from: Point, to: Point) -> Step {
+  Step { east: to.easting - from.easting, north: to.northing - from.northing }
+}
+
+fn Step.dot(self, other: Step) -> Int { @east * other.east + @north * other.north }
+
+// This is positive if `other` turns to the right.
+fn Step.cross(self, other: Step) -> Int { @north * other.east - @east * other.north }
+
+pub fn Line.length(self) -> F64 {
+  course = step(@start, @end)
+  F64(course.dot(course)).sqrt()
+}
+
+pub fn Line.trend(self) -> Trend {
+  course = step(@start, @end)
+  degrees = F64(course.east).atan2(F64(course.north)).to_degrees()
+  tenths = (degrees * 10.0).round().to_int(-1_800, 1_800) else panic("atan2 is within half a turn")
+  Degrees.units(tenths.floor_mod(3_600))
+}
+
+// Where a point is in metres, measured along a line from its start, and then square to the right.
+pub data Position { along: F64, offset: F64 }
+
+pub fn Line.position_of(self, point: Point) -> Position {
+  (course, to_point) = (step(@start, @end), step(@start, point))
+  Position {
+    along: F64(course.dot(to_point)) / @length(),
+    offset: F64(course.cross(to_point)) / @length(),
+  }
+}
+
+// Returns whether some place on the line, including its ends, is within `distance` of `point`. This
+// compares squares of whole numbers, so rounding can't drop a bed that's right on the boundary.
+pub fn Line.is_near(self, point: Point, distance: Distance) -> Bool {
+  claim result == comes_within(
+    @end.easting - @start.easting,
+    @end.northing - @start.northing,
+    point.easting - @start.easting,
+    point.northing - @start.northing,
+    distance,
+  )
+
+  (course, from_start, from_end) = (step(@start, @end), step(@start, point), step(@end, point))
+  (along, length_squared) = (course.dot(from_start), course.dot(course))
+  proof nearest_place(course.east, course.north, from_start.east, from_start.north, distance)
+  if along <= 0 { return from_start.dot(from_start) <= distance * distance }
+  if along >= length_squared { return from_end.dot(from_end) <= distance * distance }
+
+  offset = i128(course.cross(from_start))
+  offset * offset <= i128(distance * distance) * i128(length_squared)
+}
