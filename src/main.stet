@@ -15,6 +15,7 @@ import ./accounts
 import ./bearings
 import ./measurements
 import ./photos
+import ./sections
 import ./seasons
 import ./state { database, leader_role }
 
@@ -24,6 +25,7 @@ fn add_routes(edit router: http.Router<Text>, mail_sender: Str) {
   seasons.add_routes(edit router)
   measurements.add_routes(edit router)
   photos.add_routes(edit router)
+  sections.add_routes(edit router)
   router.background(() => account_mail.send_codes(mail_sender))
   router.health("/healthz", () => true)
 }

@@ -1,0 +1,96 @@
+// The routes for cross-sections, which are worked out afresh from the notebook and aren't saved.
+import error
+import json { Json }
+import server/http { Request, SignedIn }
+import server/verbs { Verbs }
+import ./access
+import ./bearings { BearingView }
+import ./dips { Degrees, LineEnd }
+import ./grid { Coordinate, Distance, Line, Point }
+import ./section { Bed, Section }
+import ./state { database, State }
+
+pub fn add_routes(edit router: http.Router<Text>) {
+  router.read("GET /seasons/:season/section", describe)
+}
+
+// A point in a query, such as 412500,5631200.
+data SentPoint { point: Point }
+
+SentPoint is Shown {
+  fn text(self) -> Text { "{@point.easting},{@point.northing}" }
+}
+
+SentPoint is FromText {
+  misfit = "must be an easting and a northing in whole metres, such as 412500,5631200"
+
+  fn read(text: Str) -> SentPoint? {
+    (east, north) = text.cut(',')
+    easting = try Coordinate.of(try east.trim().to_int())
+    northing = try Coordinate.of(try (try north).trim().to_int())
+    SentPoint { point: Point { easting, northing } }
+  }
+}
+
+data WantedSection is http.Query { start: SentPoint, end: SentPoint, within: Distance = 100 }
+
+fn cut_for(caller: SignedIn<Text>, state: State, season: Str, wanted: WantedSection) -> Section {
+  access.check_may_open(state, season, caller.id, caller.role)
+  (start, end) = (wanted.start.point, wanted.end.point)
+  if start == end {
+    fail error.bad_request("a section's start and end must be different points")
+  }
+
+  section.cut(state, season, Line { start, end }, wanted.within)
+}
+
+type Metres = Decimal(1)
+
+fn metres(length: F64) -> Metres {
+  Metres.from_float(length, :half_even) else panic("a length on the grid is finite")
+}
+
+data SectionView is Json { trend: Degrees, length: Metres, within: Int, beds: List<BedView> }
+
+data BedView {
+  measurement_id: Text,
+  outcrop: Text,
+  along: Metres,
+  offset: Metres,
+  strike: BearingView,
+  dip: Int,
+  apparent_dip: Degrees,
+  dips_toward: LineEnd?,
+}
+
+BedView is Json { writes_null = true }
+
+fn BedView.new(bed: Bed) -> BedView {
+  BedView {
+    measurement_id: bed.measurement_id,
+    outcrop: bed.reading.outcrop,
+    along: metres(bed.position.along),
+    offset: metres(bed.position.offset),
+    strike: BearingView(bed.reading.strike),
+    dip: bed.reading.dip,
+    apparent_dip: bed.apparent_dip,
+    dips_toward: bed.dips_toward,
+  }
+}
+
+fn describe(
+  caller: SignedIn<Text>,
+  request: Request,
+  season: Str,
+  wanted: WantedSection,
+) -> SectionView {
+  database.read(request, state => {
+    Section { line, within, beds } = cut_for(caller, state, season, wanted)
+    SectionView {
+      trend: line.trend(),
+      length: metres(line.length()),
+      within,
+      beds: beds.map(bed => BedView(bed)),
+    }
+  })
+}

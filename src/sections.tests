@@ -1,0 +1,58 @@
+import server/scenarios { Reply }
+import ./course { log_in, measure, start_season, student, with_server }
+
+// One line for each bed, with its outcrop, position, apparent dip and direction.
+fn beds_in(reply: Reply) -> List<Text> {
+  fields = ["outcrop", "along", "offset", "apparent_dip", "dips_toward"]
+  List.filled_by(reply.int_at("beds.size"), i => {
+    fields.map(field => reply.json_at("beds.{i}.{field}")).join(" ")
+  })
+}
+
+test "a section gives the apparent dip of each nearby bed, in order along it" with scenarios {
+  with_server(() => {
+    leader = log_in("leader")
+    spring = start_season(leader, "Spring")
+    ann = student(leader, spring, "ann")
+    _ = measure(ann, spring, "Oblique", easting: 700, northing: -100, strike: 225, dip: 45)
+    _ = measure(ann, spring, "Across", easting: 200, northing: 30, strike: 0, dip: 40)
+    _ = measure(leader, spring, "Along", easting: 1_050, northing: 0, strike: 270, dip: 90)
+    _ = measure(ann, spring, "Far", easting: 500, northing: 101)
+    _ = measure(leader, start_season(leader, "Autumn"), "Another season's", easting: 500)
+
+    eastward = ann.get("{spring}/section?start=0,0&end=1000,0")
+    expect eastward.json_at("trend") == "90.0" and eastward.json_at("length") == "1000.0"
+    expect beds_in(eastward) == [
+      `"Across" 200.0 -30.0 40.0 "end"`,
+      `"Oblique" 700.0 100.0 35.3 "start"`,
+      `"Along" 1050.0 0.0 0.0 null`,
+    ]
+
+    westward = ann.get("{spring}/section?start=1000,0&end=0,0&within=30")
+    expect beds_in(westward) == [`"Across" 800.0 30.0 40.0 "start"`]
+    expect ann.get("{spring}/section?start=0,0&end=1000,0&within=101").int_at("beds.size") == 4
+  })
+}
+
+test "a section needs two different points, in a notebook that's open to the caller"
+    with scenarios {
+  with_server(() => {
+    leader = log_in("leader")
+    spring = start_season(leader, "Spring")
+    for query in [
+      "start=5,5&end=5,5",
+      "start=5,5",
+      "start=5&end=6,6",
+      "start=5,5,5&end=6,6",
+      "start=51.5,-0.1&end=6,6",
+      "start=0,100000001&end=6,6",
+      "start=5,5&end=6,6&within=-1",
+    ] {
+      expect leader.get("{spring}/section?{query}").status() == 400
+    }
+
+    expect leader.get("{spring}/section?start=5,5&end=6,6").int_at("beds.size") == 0
+    cy = student(leader, start_season(leader, "Autumn"), "cy")
+    expect cy.get("{spring}/section?start=5,5&end=6,6").status() == 404
+  })
+}
