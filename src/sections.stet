@@ -1,17 +1,19 @@
 // The routes for cross-sections, which are worked out afresh from the notebook and aren't saved.
 import error
 import json { Json }
-import server/http { Request, SignedIn }
+import server/http { Request, Response, SignedIn }
 import server/verbs { Verbs }
 import ./access
 import ./bearings { BearingView }
 import ./dips { Degrees, LineEnd }
+import ./drawing
 import ./grid { Coordinate, Distance, Line, Point }
 import ./section { Bed, Section }
 import ./state { database, State }
 
 pub fn add_routes(edit router: http.Router<Text>) {
   router.read("GET /seasons/:season/section", describe)
+  router.read("GET /seasons/:season/section.svg", draw)
 }
 
 // A point in a query, such as 412500,5631200.
@@ -93,4 +95,11 @@ fn describe(
       beds: beds.map(bed => BedView(bed)),
     }
   })
+}
+
+// The picture has students' words in it, so it's sent as an upload would be, with scripts turned
+// off.
+fn draw(caller: SignedIn<Text>, request: Request, season: Str, wanted: WantedSection) -> Response {
+  picture = database.read(request, state => drawing.draw(cut_for(caller, state, season, wanted)))
+  http.user_file("image/svg+xml", copy picture.text().bytes)
 }

@@ -31,6 +31,10 @@ test "a section gives the apparent dip of each nearby bed, in order along it" wi
     westward = ann.get("{spring}/section?start=1000,0&end=0,0&within=30")
     expect beds_in(westward) == [`"Across" 800.0 30.0 40.0 "start"`]
     expect ann.get("{spring}/section?start=0,0&end=1000,0&within=101").int_at("beds.size") == 4
+
+    picture = ann.get("{spring}/section.svg?start=0,0&end=1000,0")
+    expect picture.header("content-type") == "image/svg+xml"
+    expect picture.contains("Oblique") and picture.contains("35.3°") and not picture.contains("Far")
   })
 }
 
@@ -54,5 +58,6 @@ test "a section needs two different points, in a notebook that's open to the cal
     expect leader.get("{spring}/section?start=5,5&end=6,6").int_at("beds.size") == 0
     cy = student(leader, start_season(leader, "Autumn"), "cy")
     expect cy.get("{spring}/section?start=5,5&end=6,6").status() == 404
+    expect cy.get("{spring}/section.svg?start=5,5&end=6,6").status() == 404
   })
 }

@@ -1,0 +1,109 @@
+// Draws a section as SVG. On top is a map, turned so that the line runs from left to right, with a
+// strike and dip symbol for each bed. Below it is the section, with each bed at its apparent dip.
+import markup
+import ./grid { Point }
+import ./section { Bed, Section }
+
+// In pixels.
+const width = 960.0
+const height = 620.0
+const margin = 80.0
+const map_y = 190.0      // where the line is on the map
+const map_reach = 110.0  // how far the map extends on each side of the line
+const ground_y = 400.0   // where the line is in the section
+const max_label_chars = 20
+
+// The map and the section share one scale, so that a bed is directly below its symbol.
+data Scale { pixels_per_metre: F64, start_x: F64 }
+
+fn Scale.new(section: Section) -> Scale {
+  var first = 0.0, last = section.line.length(), farthest = 0.0
+  for bed in section.beds {
+    first = min(first, bed.position.along)
+    last = max(last, bed.position.along)
+    farthest = max(farthest, bed.position.offset.abs())
+  }
+
+  metres_per_pixel = max((last - first) / (width - 2.0 * margin), farthest / map_reach)
+  Scale {
+    pixels_per_metre: 1.0 / metres_per_pixel,
+    start_x: width / 2.0 - (first + last) / 2.0 / metres_per_pixel,
+  }
+}
+
+fn Scale.x(self, along: F64) -> Text { (@start_x + along * @pixels_per_metre).to_fixed(1) }
+fn Scale.y(self, offset: F64) -> Text { (map_y + offset * @pixels_per_metre).to_fixed(1) }
+
+pub fn draw(section: Section) -> Html {
+  (line, scale) = (section.line, Scale(section))
+  (start_x, end_x) = (scale.x(0.0), scale.x(line.length()))
+  north = 90.0 - F64(line.trend())  // clockwise from the top of the picture
+  symbols = section.beds.map(bed => map_symbol(bed, scale, north))
+  traces = section.beds.map(bed => bed_trace(bed, scale))
+  """
+    <svg xmlns="http://www.w3.org/2000/svg" viewBox="0 0 {width} {height}" font-family="sans-serif" font-size="12">
+    <rect width="{width}" height="{height}" fill="white"/>
+    <text x="20" y="28" font-size="16">Section from A ({label(line.start)}) to B ({label(line.end)})</text>
+    <text x="20" y="48">Trend {line.trend().text()}°, length {line.length().to_fixed(0)} m, beds within {section.within} m</text>
+    <g transform="translate({width - 40.0} 45) rotate({north.to_fixed(1)})">
+    <path d="M0 -16 l6 30 l-6 -6 l-6 6 z"/><text y="-20" text-anchor="middle">N</text></g>
+    <text x="20" y="75" font-weight="bold">Map, with true dips</text>
+    <text x="20" y="{ground_y - 45.0}" font-weight="bold">Section, with apparent dips</text>
+    {section_line(start_x, end_x, map_y)}
+    {section_line(start_x, end_x, ground_y)}
+    {symbols}
+    {traces}
+    </svg>
+    """
+}
+
+fn label(point: Point) -> Text { "{point.easting}, {point.northing}" }
+
+fn section_line(start_x: Str, end_x: Str, y: F64) -> Html {
+  """
+    <line x1="{start_x}" y1="{y}" x2="{end_x}" y2="{y}" stroke="#999"/>
+    <g font-size="16" fill="#666"><text x="{start_x}" y="{y - 6.0}" text-anchor="end">A</text>
+    <text x="{end_x}" y="{y - 6.0}">B</text></g>
+    """
+}
+
+// Before it's turned, the strike points up, so the right-hand rule puts the dip's tick on the
+// right.
+fn map_symbol(bed: Bed, scale: Scale, north: F64) -> Html {
+  shape = match bed.reading.dip {
+    0 => "M0 -7 v14 M-7 0 h14 a7 7 0 0 0 -14 0 a7 7 0 0 0 14 0"
+    90 => "M0 -14 v28 M-6 0 h12"
+    else => "M0 -14 v28 M0 0 h7"
+  }
+
+  turn = north + F64(bed.reading.strike.azimuth)
+  (label_x, label_y) = (18.0 * turn.to_radians().cos(), 18.0 * turn.to_radians().sin() + 4.0)
+  """
+    <g transform="translate({scale.x(bed.position.along)} {scale.y(bed.position.offset)})">
+    <path d="{shape}" transform="rotate({turn.to_fixed(1)})" fill="none" stroke="black" stroke-width="1.5"/>
+    <text x="{label_x.to_fixed(1)}" y="{label_y.to_fixed(1)}" text-anchor="middle">{bed.reading.dip}</text></g>
+    """
+}
+
+// Before it's turned, the trace is level and points toward the section's end.
+fn bed_trace(bed: Bed, scale: Scale) -> Html {
+  turn = if bed.dips_toward == :start { 180 - bed.apparent_dip } else { bed.apparent_dip }
+  shape = if bed.apparent_dip == 0 { "M-22 0 h44" } else { "M0 0 h44" }
+  """
+    <g transform="translate({scale.x(bed.position.along)} {ground_y})">
+    <path d="{shape}" transform="rotate({turn.text()})" stroke="#a0421c" stroke-width="2.5"/><circle r="2.5"/>
+    <text transform="translate(4 52) rotate(-90)" text-anchor="end">{short_name(bed.reading.outcrop)}</text>
+    <text transform="translate(4 -7) rotate(-90)">{bed.apparent_dip.text()}°</text></g>
+    """
+}
+
+// XML has no way to write most control characters, and one of them would spoil the whole picture.
+fn short_name(outcrop: Str) -> Text {
+  var name = ""
+  for letter in outcrop.char_list().first_items(max_label_chars) {
+    is_unwritable = Int(letter) < 0x20 or Int(letter) is 0xfffe | 0xffff
+    name.push_char(if is_unwritable { ' ' } else { letter })
+  }
+
+  if outcrop.char_count() > max_label_chars { name + "…" } else { name }
+}
