@@ -16,6 +16,7 @@ import ./bearings
 import ./measurements
 import ./photos
 import ./sections
+import ./sheet
 import ./seasons
 import ./state { database, leader_role }
 
@@ -26,6 +27,7 @@ fn add_routes(edit router: http.Router<Text>, mail_sender: Str) {
   measurements.add_routes(edit router)
   photos.add_routes(edit router)
   sections.add_routes(edit router)
+  sheet.add_routes(edit router)
   router.background(() => account_mail.send_codes(mail_sender))
   router.health("/healthz", () => true)
 }

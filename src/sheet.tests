@@ -1,0 +1,46 @@
+import server/scenarios { Reply }
+import ./course { attach_photo, log_in, measure, start_season, student, with_server }
+
+fn rows_in(reply: Reply) -> List<List<Text>> { csv.rows(reply.body, ',') }
+
+test "the leader's sheet has each of the season's measurements, in both notations" with scenarios {
+  with_server(() => {
+    leader = log_in("leader")
+    spring = start_season(leader, "Spring")
+    ann = student(leader, spring, "ann")
+    quarry = ann.post(
+      "{spring}/measurements",
+      `{"outcrop":"Rhôs, \"top\"","easting":-5,"northing":7,"strike":"N30W","dip":45,"notes":"a\nb"}`,
+    )
+    id = quarry.text_at("id")
+    _ = attach_photo(ann, "{spring}/measurements/{id}", "face")
+    _ = measure(leader, spring, "Crag")
+    _ = measure(leader, start_season(leader, "Autumn"), "Another season's")
+
+    reply = leader.get("{spring}/notebook.csv")
+    expect reply.header("content-type") == sheets.content_type
+    rows = rows_in(reply)
+    expect rows.size == 3 and rows[2][0] == "Crag"
+    expect rows[0].join(" ")
+      == "outcrop easting northing strike_azimuth strike_quadrant dip "
+        + "dip_direction_azimuth dip_direction_quadrant notes photos recorded_by recorded_at id"
+    expect rows[1].join("|")
+      == "Rhôs, \"top\"|-5|7|330|N30W|45|60|N60E|a\nb|1|ann@example.com|"
+        + "{quarry.text_at("recorded_at")}|{id}"
+
+    expect ann.get("{spring}/notebook.csv").status() == 403
+    expect leader.get("/seasons/unknown/notebook.csv").status() == 404
+  })
+}
+
+test "a spreadsheet won't run an outcrop's name, or turn it into a date" with scenarios {
+  with_server(() => {
+    leader = log_in("leader")
+    spring = start_season(leader, "Spring")
+    expect rows_in(leader.get("{spring}/notebook.csv")).size == 1
+
+    for outcrop in ["=1+1", "3-4"] { _ = measure(leader, spring, outcrop) }
+    rows = rows_in(leader.get("{spring}/notebook.csv"))
+    expect rows[1][0] == "'=1+1" and rows[2][0] == "'3-4"
+  })
+}
