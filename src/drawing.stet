@@ -70,18 +70,18 @@ fn section_line(start_x: Str, end_x: Str, y: F64) -> Html {
 // Before it's turned, the strike points up, so the right-hand rule puts the dip's tick on the
 // right.
 fn map_symbol(bed: Bed, scale: Scale, north: F64) -> Html {
-  shape = match bed.reading.dip {
+  shape = match bed.dip {
     0 => "M0 -7 v14 M-7 0 h14 a7 7 0 0 0 -14 0 a7 7 0 0 0 14 0"
     90 => "M0 -14 v28 M-6 0 h12"
     else => "M0 -14 v28 M0 0 h7"
   }
 
-  turn = north + F64(bed.reading.strike.azimuth)
+  turn = north + F64(bed.strike.azimuth)
   (label_x, label_y) = (18.0 * turn.to_radians().cos(), 18.0 * turn.to_radians().sin() + 4.0)
   """
     <g transform="translate({scale.x(bed.position.along)} {scale.y(bed.position.offset)})">
     <path d="{shape}" transform="rotate({turn.to_fixed(1)})" fill="none" stroke="black" stroke-width="1.5"/>
-    <text x="{label_x.to_fixed(1)}" y="{label_y.to_fixed(1)}" text-anchor="middle">{bed.reading.dip}</text></g>
+    <text x="{label_x.to_fixed(1)}" y="{label_y.to_fixed(1)}" text-anchor="middle">{bed.dip}</text></g>
     """
 }
 
@@ -92,7 +92,7 @@ fn bed_trace(bed: Bed, scale: Scale) -> Html {
   """
     <g transform="translate({scale.x(bed.position.along)} {ground_y})">
     <path d="{shape}" transform="rotate({turn.text()})" stroke="#a0421c" stroke-width="2.5"/><circle r="2.5"/>
-    <text transform="translate(4 52) rotate(-90)" text-anchor="end">{short_name(bed.reading.outcrop)}</text>
+    <text transform="translate(4 52) rotate(-90)" text-anchor="end">{short_name(bed.outcrop)}</text>
     <text transform="translate(4 -7) rotate(-90)">{bed.apparent_dip.text()}°</text></g>
     """
 }

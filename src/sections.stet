@@ -70,11 +70,11 @@ BedView is Json { writes_null = true }
 fn BedView.new(bed: Bed) -> BedView {
   BedView {
     measurement_id: bed.measurement_id,
-    outcrop: bed.reading.outcrop,
+    outcrop: bed.outcrop,
     along: metres(bed.position.along),
     offset: metres(bed.position.offset),
-    strike: BearingView(bed.reading.strike),
-    dip: bed.reading.dip,
+    strike: BearingView(bed.strike),
+    dip: bed.dip,
     apparent_dip: bed.apparent_dip,
     dips_toward: bed.dips_toward,
   }
