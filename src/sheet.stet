@@ -9,7 +9,10 @@ import ./compass
 import ./state { database, Measurement }
 
 pub fn add_routes(edit router: http.Router<Text>) {
-  router.stream("GET /seasons/:season/notebook.csv", send)
+  // A batch of rows with the longest notes takes more than the default 250 ms to write.
+  router.with(http.Options { cpu: 30s }, group => {
+    group.stream("GET /seasons/:season/notebook.csv", send)
+  })
 }
 
 table Column             | format: csv.ColumnFormat {

@@ -1,0 +1,144 @@
+#!/usr/bin/env python3
+"""Runs the built server at its limits: a full notebook of the longest rows, and the largest photo.
+
+The sheet and the picture are read by Python's own parsers, as a user's programs would read them.
+"""
+import contextlib
+import csv
+import http.client
+import io
+import json
+import math
+import os
+import subprocess
+from concurrent.futures import ThreadPoolExecutor
+from xml.etree import ElementTree
+
+MAX_MEASUREMENTS = 20_000
+MAX_PHOTO_BYTES = 32 << 20
+WRITERS = 16
+ROCK = "\N{ROCK}"  # four bytes, the most that a character can take
+OUTCROP = "Q<&\x01" + ROCK * 196
+NOTES = ROCK * 4_000
+LEADER = {"name": "leader@example.com", "password": "granite and gneiss"}
+
+
+@contextlib.contextmanager
+def server():
+    """Runs the server, and then kills it, so that only what's on the disk survives."""
+    settings = {
+        "LEADER_EMAIL": LEADER["name"],
+        "LEADER_PASSWORD": LEADER["password"],
+        "MAIL_FROM": "notebook@example.com",
+        "SMTP": "log",
+    }
+    with open("server.log", "a") as log:
+        process = subprocess.Popen(
+            [os.environ["PROGRAM"]], env=os.environ | settings, stdout=subprocess.PIPE, stderr=log
+        )
+    try:
+        assert process.stdout.readline().startswith(b"ready"), "the server didn't start"
+        yield
+    finally:
+        process.kill()
+        process.wait()
+
+
+class Client:
+    def __init__(self, token=None):
+        self.connection = http.client.HTTPConnection("127.0.0.1", os.environ["PORT"], timeout=120)
+        self.headers = {"authorization": f"Bearer {token}"} if token else {}
+
+    def call(self, method, path, status, body=None, headers={}):
+        self.connection.request(method, path, body, self.headers | headers)
+        response = self.connection.getresponse()
+        contents = response.read()
+        assert response.status == status, (method, path, response.status, contents[:300])
+        return contents
+
+    def get(self, path):
+        return self.call("GET", path, 200)
+
+    def post(self, path, value, status=201):
+        headers = {"content-type": "application/json"}
+        return json.loads(self.call("POST", path, status, json.dumps(value), headers))
+
+
+def reading(number):
+    """Each reading's easting is its number, so that it can be recognized in a reply."""
+    return {
+        "outcrop": OUTCROP,
+        "easting": number,
+        "northing": number % 201 - 100,
+        "strike": number % 360,
+        "dip": number % 89,
+        "notes": NOTES,
+    }
+
+
+def fill(token, season):
+    def write_share(first):
+        client = Client(token)
+        for number in range(first, MAX_MEASUREMENTS, WRITERS):
+            client.post(f"{season}/measurements", reading(number))
+
+    with ThreadPoolExecutor(WRITERS) as pool:
+        list(pool.map(write_share, range(WRITERS)))
+
+
+def check_section(client, season):
+    line = f"start=0,0&end={MAX_MEASUREMENTS},0"
+    beds = json.loads(client.get(f"{season}/section?{line}"))["beds"]
+    assert [bed["along"] for bed in beds] == list(range(MAX_MEASUREMENTS))
+    for number, bed in enumerate(beds):
+        strike, dip = (math.radians(reading(number)[field]) for field in ("strike", "dip"))
+        expected = math.degrees(math.atan(math.tan(dip) * abs(math.cos(strike))))
+        assert abs(bed["apparent_dip"] - expected) <= 0.050001, bed
+
+    picture = ElementTree.fromstring(client.get(f"{season}/section.svg?{line}"))
+    assert len(picture.findall(".//{*}circle")) == MAX_MEASUREMENTS
+
+
+def check_sheet(client, season):
+    sheet = client.get(f"{season}/notebook.csv").decode("utf-8-sig")
+    rows = list(csv.DictReader(io.StringIO(sheet, newline="")))
+    assert sorted(int(row["easting"]) for row in rows) == list(range(MAX_MEASUREMENTS))
+    for row in rows:
+        strike = reading(int(row["easting"]))["strike"]
+        assert int(row["strike_azimuth"]) == strike
+        assert int(row["dip_direction_azimuth"]) == (strike + 90) % 360
+        assert (row["outcrop"], row["notes"]) == (OUTCROP, NOTES)
+
+
+def list_ids(client, season):
+    ids, cursor = [], ""
+    while cursor is not None:
+        page = json.loads(client.get(f"{season}/measurements?limit=1000&from={cursor}"))
+        ids += [measurement["id"] for measurement in page["measurements"]]
+        cursor = page["next"]
+    return ids
+
+
+def main():
+    photo = b"\xff\xd8\xff\xe0" + os.urandom(MAX_PHOTO_BYTES - 4)
+    with server():
+        token = Client().post("/login", LEADER, 200)["token"]
+        season = "/seasons/" + Client(token).post("/seasons", {"name": "Spring"})["id"]
+        fill(token, season)
+
+        client = Client(token)
+        client.post(f"{season}/measurements", reading(0), 409)
+        ids = list_ids(client, season)
+        assert len(ids) == len(set(ids)) == MAX_MEASUREMENTS
+        photos = f"{season}/measurements/{ids[0]}/photos"
+        photo_id = json.loads(client.call("POST", photos, 201, photo))["id"]
+        client.call("POST", photos, 413, headers={"content-length": MAX_PHOTO_BYTES + 1})
+
+    with server():
+        client = Client(token)
+        assert client.get(f"{photos}/{photo_id}") == photo
+        check_section(client, season)
+        check_sheet(client, season)
+
+
+main()
