@@ -14,3 +14,22 @@
 5. Only the leader and a season's students can see its notebook, and only the leader decides who those students are.
 6. Nobody but me or the leader can change or delete what I recorded.
 7. A measurement or a photo that the service has accepted isn't lost, and the leader's sheet has every measurement.
+
+## Other rules
+- Strikes and dips are whole degrees: 0 to 359, and 0 to 90. An azimuth of 360 is refused. A level bed still needs a strike.
+- A quadrant strike gives a direction, as the right-hand rule needs. So N30E dips to the south-east, and S30W to the north-west.
+- A bearing may be written in lower case, or with spaces and a degree sign, as in "n 30° e".
+- The cardinal points are stored as N0E, N90E, S0E and N90W, however they were written.
+- A section's trend is rounded to a tenth of a degree, and its apparent dips are worked out from that trend and rounded likewise.
+- A vertical bed has an apparent dip of 90, except on a section along its strike, where it's 0.
+- Nearness is measured to the line between the two points, so a bed just past either end counts. Its `along` is then negative, or more than the length.
+- A section takes no account of height, and isn't saved.
+- Enrolling someone who already has a password sends no mail. Enrolling someone who hasn't chosen one sends a new invitation, and ends the old one.
+- An invitation lasts a week, and a reset code an hour. Each works once, and using it ends that person's sessions. Nobody is sent another by `/forgot` while they have an unused one that is under ten minutes old.
+- A student who is removed loses the notebook at once, and their measurements stay in it under their address.
+- Every leader can open and manage every season. A season can't be renamed, closed or deleted.
+- Of two corrections to one measurement, the later replaces the earlier.
+- A photo is kept as it was sent, including any location in it. The sheet has each measurement's number of photos, and not the photos.
+- The sheet puts a ' before a name or a note that a spreadsheet would run as a formula or turn into a date or a number.
+- A name has at most 200 characters, and notes 4,000. A coordinate is within 100,000 km of the grid's origin.
+- A notebook holds 20,000 measurements, and a measurement 20 photos of up to 32 MiB. Each person can store 16 GiB of photos.
