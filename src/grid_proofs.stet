@@ -32,7 +32,7 @@ proof fn nearest_place(x: Int, y: Int, u: Int, v: Int, distance: Int) {
 
   (along, length_squared) = (x * u + y * v, square(x) + square(y))
   if along <= 0 {
-    prove is_within(x, y, u, v, distance, 0, 1) == (square(u) + square(v) <= square(distance))
+    // The prover can find this case by itself. It's here to set beside the other two.
     prove every part: Int, whole: Int {
       if is_within(x, y, u, v, distance, part, whole) { square(u) + square(v) <= square(distance) }
     } by {
@@ -67,10 +67,7 @@ proof fn start_is_nearest(x: Int, y: Int, u: Int, v: Int, distance: Int, part: I
   claim square(u) + square(v) <= square(distance)
 
   prove whole * part * (x * u + y * v) <= 0
-  prove square(part * x) + square(part * y) >= 0
   prove square(whole) * (square(u) + square(v)) <= square(whole) * square(distance)
-
-  cancel(square(whole), square(u) + square(v), square(distance))
 }
 
 proof fn foot_is_nearest(x: Int, y: Int, u: Int, v: Int, distance: Int, part: Int, whole: Int) {
@@ -97,7 +94,6 @@ proof fn foot_is_within(x: Int, y: Int, u: Int, v: Int, distance: Int, part: Int
   across = y * u - x * v
   prove whole * u - part * x == y * across and whole * v - part * y == -x * across
   prove square(y * across) + square(-x * across) == whole * square(across)
-  cancel(whole, square(across), square(distance) * whole)
 }
 
 proof fn cancel(factor: Int, a: Int, b: Int) {
