@@ -1,7 +1,6 @@
 // Who may do what.
 import error
 import server/http { SignedIn }
-import server/members
 import server/saved_state { Tx }
 import ./state { leader_role, Measurement, State }
 
@@ -41,9 +40,4 @@ pub fn measurement_to_change(state: State, tx: Tx, season: Str, id: Str) -> Meas
   }
 
   measurement
-}
-
-// For work that goes on for a while after its request was let in.
-pub fn is_still_leader(everyone: members.Members, member_id: Str) -> Bool {
-  everyone.get(member_id) is some(member) and member.role >= leader_role and not member.disabled
 }

@@ -1,7 +1,6 @@
 // The route that exports a season's whole notebook as a spreadsheet.
 import csv
-import server/exports
-import server/http { Staff }
+import server/http { Request, Response, Staff }
 import server/sheets
 import server/verbs { Verbs }
 import ./access
@@ -9,9 +8,9 @@ import ./compass
 import ./state { database, Measurement }
 
 pub fn add_routes(edit router: http.Router<Text>) {
-  // A batch of rows with the longest notes takes more than the default 250 ms to write.
-  router.with(http.Options { cpu: 30s }, group => {
-    group.stream("GET /seasons/:season/notebook.csv", send)
+  // The sheet is built in memory. With the longest notes in every row, a full one is 340 MB.
+  router.with(http.Options { memory: 2 << 30, cpu: 30s }, group => {
+    group.read("GET /seasons/:season/notebook.csv", download)
   })
 }
 
@@ -50,24 +49,16 @@ fn cell(column: Column, id: Str, measurement: Measurement) -> Text {
   }
 }
 
-fn send(leader: Staff<Text>, edit out: http.Stream, season: Str) {
-  snapshot = database.state()
-  access.check_may_open(snapshot, season, leader.id, leader.role)
+fn download(leader: Staff<Text>, request: Request, season: Str) -> Response {
+  database.read(request, state => {
+    access.check_may_open(state, season, leader.id, leader.role)
+    var sheet = csv.Writer.for_people(',', Column.all.map(column => column.format))
+    sheet.write_row(Column.all.map(column => Text(column.name)))
+    for row in state.measurements.all().under(season) {
+      (id, measurement) = (row.key().1, row.value())
+      sheet.write_row(Column.all.map(column => cell(column, id, measurement)))
+    }
 
-  var sheet = csv.Writer.for_people(',', Column.all.map(column => column.format))
-  for column in Column.all { sheet.write_cell(column.name) }
-  sheets.send(
-    database.upload_folder().path,
-    leader.id,
-    exports.File { name: "notebook.csv" },
-    sheet,
-    snapshot,
-    (state, rows) => {
-      rows.of(state.measurements.all().under(season), ((_, id), measurement, cells) => {
-        for column in Column.all { cells.write_cell(cell(column, id, measurement)) }
-      })
-    },
-    () => access.is_still_leader(database.members(), leader.id),
-    edit out,
-  )
+    sheets.download("notebook.csv", sheet)
+  })
 }
