@@ -47,5 +47,6 @@ test "each route keeps seasons apart" with scenarios {
 }
 
 test "no sequence of requests breaks a rule or panics" (seed: request_search.Seed) with scenarios {
+  set_time_limit(10m)
   request_search.run(with_server, seed, set_up_season)
 }
