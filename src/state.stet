@@ -91,6 +91,21 @@ pub State is saved_state.Stored {
     kept_authors = tx.keeps_rule("a measurement's author is who recorded it", true_author)
     proved require kept_authors
 
+    // These are what a user sees, as `recorded_by` and `recorded_at`.
+    address = tx.members.get(tx.user_id)?.name
+    true_stamp = measurements.all_changes(before.measurements, (_, was, now) => match (was, now) {
+      (_, none) => true
+      (none, some(added)) => address == some(added.author_email) and added.recorded_at == tx.now
+      (some(first), some(edited)) =>
+        edited.author_email == first.author_email and edited.recorded_at == first.recorded_at
+    })
+
+    kept_stamps = tx.keeps_rule(
+      "a measurement keeps the address and time that it was recorded with",
+      true_stamp,
+    )
+    proved require kept_stamps
+
     // A request may break this rule, so it has a message for the client, and isn't one to prove.
     within_limit = measurements.all_changes(before.measurements, ((season, _), _, _) => {
       measurements.count_under(season) <= max_measurements
