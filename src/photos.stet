@@ -6,7 +6,7 @@ import server/http { Created, Reply, Request, Response, SignedIn }
 import server/rules
 import server/verbs { Verbs }
 import ./access
-import ./state { database, max_photos, Photo }
+import ./state { database, max_photos, Measurement, Photo }
 
 const max_photo_bytes = 32 << 20
 
@@ -27,6 +27,14 @@ pub fn PhotoView.new(photo: Photo) -> PhotoView {
   PhotoView { id: photo.id, media_type: photo.media_type, bytes: photo.file.blob.size }
 }
 
+fn check_has_room(measurement: Measurement) {
+  claim succeeds == (measurement.photos.size < 20)
+
+  if measurement.photos.size >= max_photos {
+    fail error.conflict("a measurement can have at most {max_photos} photos")
+  }
+}
+
 fn attach(caller: SignedIn<Text>, edit out: http.Stream, request: Request, season: Str, id: Str) {
   attachments.receive_only(
     [:jpeg, :png, :webp],
@@ -38,14 +46,12 @@ fn attach(caller: SignedIn<Text>, edit out: http.Stream, request: Request, seaso
     database,
     // This runs before the body is read, so a refusal doesn't cost an upload over a camp's link.
     (state, tx) => {
-      if access.measurement_to_change(state, tx, season, id).photos.size >= max_photos {
-        fail error.conflict("a measurement can have at most {max_photos} photos")
-      }
-
+      check_has_room(access.measurement_to_change(state, tx, season, id))
       tx.user_id
     },
     (state, tx, file, file_type) => {
       var measurement = access.measurement_to_change(state, tx, season, id)
+      check_has_room(measurement)
       photo = Photo { id: tx.new_id(), media_type: file_type.media_type, file }
       measurement.photos.push(photo)
       state.measurements.put((season, id), measurement)

@@ -106,6 +106,14 @@ pub State is saved_state.Stored {
     )
     proved require kept_stamps
 
+    // A row that's already over the limit, as it would be if that were lowered, just can't grow.
+    few_photos = measurements.all_changes(before.measurements, (_, was, now) => {
+      (now?.photos.size else 0) <= max(max_photos, was?.photos.size else 0)
+    })
+
+    kept_photo_limit = tx.keeps_rule("a measurement has at most 20 photos", few_photos)
+    proved require kept_photo_limit
+
     // A request may break this rule, so it has a message for the client, and isn't one to prove.
     within_limit = measurements.all_changes(before.measurements, ((season, _), _, _) => {
       measurements.count_under(season) <= max_measurements

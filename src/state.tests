@@ -106,6 +106,21 @@ test "a measurement keeps the address and time that it was recorded with" {
   }
 }
 
+fn add_photos(edit measurement: Measurement, count: Int) {
+  for i in 0..count {
+    file = attachments.fake_file("photo {i}")
+    measurement.photos.push(Photo { id: "{i}", media_type: "image/jpeg", file })
+  }
+}
+
+test "a measurement has at most 20 photos" {
+  for (count, may) in [(20, true), (21, false)] {
+    expect may_record_with(row => add_photos(edit row, count)) == may
+    expect is_allowed("leader", it => it.change("quarry", row => add_photos(edit row, count)))
+      == may
+  }
+}
+
 test "a notebook has at most 20,000 measurements" {
   expect is_allowed("bo", it => for i in 1..20_000 { it.record("spring", "{i}", "bo") })
   expect not is_allowed("bo", it => for i in 0..20_000 { it.record("spring", "{i}", "bo") })
