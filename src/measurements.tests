@@ -102,6 +102,21 @@ test "a removed student's work stays, and they can no longer reach it" with scen
   })
 }
 
+test "a removed student can't read a measurement by repeating an earlier request" with scenarios {
+  with_server(() => {
+    leader = log_in("leader")
+    spring = start_season(leader, "Spring")
+    ann = student(leader, spring, "ann")
+    expect record_once(ann, spring).contains("Mill Quarry")
+    ann_id = leader.get("{spring}/students").text_at("students.0.id")
+    expect leader.delete("{spring}/students/{ann_id}").status() == 204
+
+    repeat = record_once(ann, spring)
+    expect repeat.status() == 409 and not repeat.contains("Mill Quarry")
+    expect leader.get("{spring}/measurements").int_at("measurements.size") == 1
+  })
+}
+
 test "a correction that races a deletion doesn't bring the measurement back" with scenarios {
   with_server(() => {
     leader = log_in("leader")

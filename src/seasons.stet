@@ -82,6 +82,9 @@ fn remove_student(leader: Staff<Text>, request: Request, season: Str, id: Str) -
     access.check_leader(tx)
     if not state.enrolments.has((season, id)) { fail error.not_found() }
     state.enrolments.remove((season, id))
+
+    // A repeated write is answered from its stored reply, without asking who may open the notebook.
+    tx.withhold_stored_responses(id)
     http.empty(204)
   })
 }
