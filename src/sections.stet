@@ -5,7 +5,7 @@ import server/http { Request, Response, SignedIn }
 import server/verbs { Verbs }
 import ./access
 import ./bearings { BearingView }
-import ./dips { Degrees, LineEnd }
+import ./dips { Degrees, LineEnd, Trend }
 import ./drawing
 import ./grid { Coordinate, Distance, Line, Point }
 import ./section { Bed, Section }
@@ -36,14 +36,21 @@ SentPoint is FromText {
 
 data WantedSection is http.Query { start: SentPoint, end: SentPoint, within: Distance = 100 }
 
-fn cut_for(caller: SignedIn<Text>, state: State, season: Str, wanted: WantedSection) -> Section {
-  access.check_may_open(state, season, caller.id, caller.role)
-  (start, end) = (wanted.start.point, wanted.end.point)
+fn WantedSection.line(self) -> Line {
+  claim succeeds == (@start.point != @end.point)
+  claim if succeeds { result.start == @start.point and result.end == @end.point }
+
+  (start, end) = (@start.point, @end.point)
   if start == end {
     fail error.bad_request("a section's start and end must be different points")
   }
 
-  section.cut(state, season, Line { start, end }, wanted.within)
+  Line { start, end }
+}
+
+fn cut_for(caller: SignedIn<Text>, state: State, season: Str, wanted: WantedSection) -> Section {
+  access.check_may_open(state, season, caller.id, caller.role)
+  section.cut(state, season, wanted.line(), wanted.within)
 }
 
 type Metres = Decimal(1)
@@ -52,7 +59,7 @@ fn metres(length: F64) -> Metres {
   Metres.from_float(length, :half_even) else panic("a length on the grid is finite")
 }
 
-data SectionView is Json { trend: Degrees, length: Metres, within: Int, beds: List<BedView> }
+data SectionView is Json { trend: Trend, length: Metres, within: Int, beds: List<BedView> }
 
 data BedView {
   measurement_id: Text,
@@ -86,15 +93,48 @@ fn describe(
   season: Str,
   wanted: WantedSection,
 ) -> SectionView {
-  database.read(request, state => {
-    Section { line, within, beds } = cut_for(caller, state, season, wanted)
-    SectionView {
-      trend: line.trend(),
-      length: metres(line.length()),
-      within,
-      beds: beds.map(bed => BedView(bed)),
+  database.read(request, state => view_for(caller, state, season, wanted))
+}
+
+fn view_for(
+  caller: SignedIn<Text>,
+  state: State,
+  season: Str,
+  wanted: WantedSection,
+) -> SectionView {
+  claim if succeeds and wanted.line() returns line { result.trend == line.trend() }
+
+  // The reply has each of this season's near beds once, and no other.
+  claim if succeeds and wanted.line() returns line {
+    every id: Text {
+      result.beds.count(bed => bed.measurement_id == id)
+        == if section.has_near_bed(state, season, id, line, wanted.within) { 1 } else { 0 }
     }
-  })
+  }
+
+  // Each has the strike and dip that were recorded for it, and the apparent dip that those give.
+  claim if succeeds {
+    every bed in result.beds {
+      state.measurements.row((season, bed.measurement_id))?.reading is some(reading)
+        and bed.outcrop == reading.outcrop
+        and bed.strike.azimuth == reading.strike.azimuth
+        and bed.dip == reading.dip
+        and bed.apparent_dip == dips.apparent_dip(reading.strike.azimuth, reading.dip, result.trend)
+        and bed.dips_toward == dips.dips_toward(reading.strike.azimuth, reading.dip, result.trend)
+    }
+  }
+
+  claim if succeeds {
+    every bed in result.beds { bed.apparent_dip.units <= bed.dip * 10 }
+  }
+
+  Section { line, within, beds } = cut_for(caller, state, season, wanted)
+  SectionView {
+    trend: line.trend(),
+    length: metres(line.length()),
+    within,
+    beds: beds.map(bed => BedView(bed)),
+  }
 }
 
 // The picture has students' words in it, so it's sent as an upload would be, with scripts turned
