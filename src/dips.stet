@@ -15,11 +15,8 @@ pub type Trend = Degrees where 0 <= it < 360
 // tan(apparent dip) = tan(true dip) × sin(angle between the section and the strike)
 pub fn apparent_dip(strike: Azimuth, dip: Dip, section: Trend) -> AcuteAngle {
   claim result <= Degrees(dip)  // by the range check below, which dips.tests shows never fails
-  claim if is_turned(strike, 90, section) or is_turned(strike, 270, section) {
-    result == Degrees(dip)
-  }
-
-  claim if is_turned(strike, 0, section) or is_turned(strike, 180, section) { result == 0 }
+  claim if is_perpendicular(strike, section) { result == Degrees(dip) }
+  claim if is_parallel(strike, section) { result == 0 }
 
   // These two are exact, so they aren't left to rounding. Along strike, even a vertical bed
   // shows 0.
@@ -32,6 +29,14 @@ pub fn apparent_dip(strike: Azimuth, dip: Dip, section: Trend) -> AcuteAngle {
   apparent = (slope.sin() * F64(angle).to_radians().sin()).atan2(slope.cos()).to_degrees()
   tenths = (apparent * 10.0).round().to_int(0, dip * 10) else panic("a sine is from 0 to 1")
   Degrees.units(tenths)
+}
+
+pub spec fn is_perpendicular(strike: Int, section: Trend) -> Bool {
+  is_turned(strike, 90, section) or is_turned(strike, 270, section)
+}
+
+pub spec fn is_parallel(strike: Int, section: Trend) -> Bool {
+  is_turned(strike, 0, section) or is_turned(strike, 180, section)
 }
 
 // Whether the section points this many degrees clockwise from the strike.

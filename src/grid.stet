@@ -32,10 +32,50 @@ pub fn Line.length(self) -> F64 {
 }
 
 pub fn Line.trend(self) -> Trend {
+  claim every azimuth in 0..360 {
+    if @is_square_to(azimuth) { dips.is_perpendicular(azimuth, result) }
+  }
+
+  claim every azimuth in 0..360 {
+    if @runs_along(azimuth) { dips.is_parallel(azimuth, result) }
+  }
+
+  // These trends are exact, so they aren't left to rounding.
   course = step(@start, @end)
+  if course.east == 0 or course.north == 0 or course.east.abs() == course.north.abs() {
+    return compass_point(course.east.sign(), course.north.sign())
+  }
+
   degrees = F64(course.east).atan2(F64(course.north)).to_degrees()
   tenths = (degrees * 10.0).round().to_int(-1_800, 1_800) else panic("atan2 is within half a turn")
   Degrees.units(tenths.floor_mod(3_600))
+}
+
+table compass_point(east: Int, north: Int) -> Trend {
+  0  | 1  => 0
+  1  | 1  => 45
+  1  | 0  => 90
+  1  | -1 => 135
+  0  | -1 => 180
+  -1 | -1 => 225
+  -1 | 0  => 270
+  _  | _  => 315
+}
+
+// Whether the line is exactly perpendicular to this strike. A line between two grid points can only
+// be so if the strike is a multiple of 45 degrees, since no other whole degree has a tangent that's
+// a fraction. The same goes for running along it.
+pub spec fn Line.is_square_to(self, strike: Int) -> Bool { @runs_along(strike + 90) }
+
+pub spec fn Line.runs_along(self, strike: Int) -> Bool {
+  (east, north) = (@end.easting - @start.easting, @end.northing - @start.northing)
+  match strike % 180 {
+    0 => east == 0
+    45 => east == north
+    90 => north == 0
+    135 => east == -north
+    else => false
+  }
 }
 
 // Where a point is in metres, measured along a line from its start, and then square to the right.

@@ -8,8 +8,11 @@ test trend_to {
   0, 10        => 0
   10, 10       => 45
   10, 0        => 90
+  10, -10      => 135
   0, -10       => 180
+  -10, -10     => 225
   -10, 0       => 270
+  -10, 10      => 315
   500, 866     => 30
   -3, 4        => 323.1
   -1, 100_000  => 0

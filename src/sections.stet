@@ -128,6 +128,19 @@ fn view_for(
     every bed in result.beds { bed.apparent_dip.units <= bed.dip * 10 }
   }
 
+  // These go all the way from the two points that the user gave.
+  claim if succeeds and wanted.line() returns line {
+    every bed in result.beds {
+      if line.is_square_to(bed.strike.azimuth) { bed.apparent_dip.units == bed.dip * 10 }
+    }
+  }
+
+  claim if succeeds and wanted.line() returns line {
+    every bed in result.beds {
+      if line.runs_along(bed.strike.azimuth) { bed.apparent_dip == 0 }
+    }
+  }
+
   Section { line, within, beds } = cut_for(caller, state, season, wanted)
   SectionView {
     trend: line.trend(),

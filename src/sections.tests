@@ -38,6 +38,44 @@ test "a section gives the apparent dip of each nearby bed, in order along it" wi
   })
 }
 
+// A line of 2 km from a point, toward this azimuth as nearly as whole metres allow.
+fn line_toward(easting: Int, northing: Int, azimuth: Int) -> Text {
+  heading = F64(azimuth).to_radians()
+  east = (2_000.0 * heading.sin()).round().to_int_clamped(-2_000, 2_000)
+  north = (2_000.0 * heading.cos()).round().to_int_clamped(-2_000, 2_000)
+  "start={easting},{northing}&end={easting + east},{northing + north}"
+}
+
+// The vertical bed would show 90 along its strike if the trend were out by a tenth of a degree.
+test "for every strike, two points across it give the true dip, and two along it give zero"
+    with scenarios {
+  set_time_limit(2m)
+  with_server(() => {
+    leader = log_in("leader")
+    for strike in 0..360 {
+      season = start_season(leader, "{strike}")
+      (easting, northing, dip) = (412_500, 5_631_230, 1 + strike % 89)
+      for bed_dip in [dip, 90] {
+        _ = measure(leader, season, "Quarry", easting, northing, strike, bed_dip)
+      }
+
+      for (turn, expected) in [
+        (0, "0.0 null, 0.0 null"),
+        (90, "{dip}.0 \"end\", 90.0 null"),
+        (180, "0.0 null, 0.0 null"),
+        (270, "{dip}.0 \"start\", 90.0 null"),
+      ] {
+        reply = leader.get("{season}/section?{line_toward(easting, northing, strike + turn)}")
+        shown = [0, 1].map(i => {
+          "{reply.json_at("beds.{i}.apparent_dip")} {reply.json_at("beds.{i}.dips_toward")}"
+        })
+
+        expect shown.join(", ") == expected
+      }
+    }
+  })
+}
+
 test "a section needs two different points, in a notebook that's open to the caller"
     with scenarios {
   with_server(() => {
