@@ -2,7 +2,7 @@
 import json { Json }
 import server/http { SignedIn }
 import server/verbs { Verbs }
-import ./compass { Bearing }
+import ./compass { Azimuth, Bearing }
 
 pub fn add_routes(edit router: http.Router<Text>) { router.read("GET /convert", convert) }
 
@@ -26,10 +26,19 @@ pub fn BearingView.new(bearing: Bearing) -> BearingView {
   BearingView { azimuth: bearing.azimuth, quadrant: bearing.quadrant.text() }
 }
 
+// Whether both notations give the direction that's 90 degrees clockwise from this strike.
+pub spec fn BearingView.is_dip_direction_of(self, strike: Azimuth) -> Bool {
+  @azimuth == (strike + 90) % 360 and @quadrant == compass.to_quadrant((strike + 90) % 360).text()
+}
+
 data ToConvert is http.Query { strike: SentBearing }
 data Converted is Json { strike: BearingView, dip_direction: BearingView }
 
 fn convert(_: SignedIn<Text>, wanted: ToConvert) -> Converted {
+  claim result.strike.azimuth == wanted.strike.bearing.azimuth
+  claim result.strike.quadrant == wanted.strike.bearing.quadrant.text()
+  claim result.dip_direction.is_dip_direction_of(wanted.strike.bearing.azimuth)
+
   strike = wanted.strike.bearing
   Converted {
     strike: BearingView(strike),

@@ -53,6 +53,10 @@ data MeasurementView is Json {
 
 fn view(id: Str, measurement: Measurement) -> MeasurementView {
   claim result.dip_direction.azimuth == (result.strike.azimuth + 90) % 360
+  claim result.dip_direction.is_dip_direction_of(measurement.reading.strike.azimuth)
+  claim result.strike.quadrant == measurement.reading.strike.quadrant.text()
+  claim result.recorded_by == measurement.author_email
+  claim result.recorded_at == measurement.recorded_at
 
   reading = measurement.reading
   MeasurementView {

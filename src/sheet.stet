@@ -31,6 +31,14 @@ table Column             | format: csv.ColumnFormat {
 }
 
 fn cell(column: Column, id: Str, measurement: Measurement) -> Text {
+  spec strike = measurement.reading.strike
+  claim if column == :strike_azimuth { result == "{strike.azimuth}" }
+  claim if column == :strike_quadrant { result == strike.quadrant.text() }
+  claim if column == :dip_direction_azimuth { result == "{(strike.azimuth + 90) % 360}" }
+  claim if column == :dip_direction_quadrant {
+    result == compass.to_quadrant((strike.azimuth + 90) % 360).text()
+  }
+
   reading = measurement.reading
   match column {
     :outcrop => reading.outcrop
