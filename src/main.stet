@@ -15,12 +15,20 @@ import ./accounts
 import ./bearings
 import ./measurements
 import ./photos
+import ./privacy
 import ./sections
 import ./sheet
 import ./seasons
 import ./state { database, leader_role }
 
 fn add_routes(edit router: http.Router<Text>, mail_sender: Str) {
+  // A new route that reads has to be added to the proof in privacy.stet, or else listed here.
+  claim before http.Router.adds(_, route, _) {
+    route.writes
+      or privacy.Read.all.any(read => read.route == route.text)
+      or route.text is "GET /seasons" | "GET /convert" | "GET /healthz"
+  }
+
   accounts.add_routes(edit router)
   bearings.add_routes(edit router)
   seasons.add_routes(edit router)

@@ -8,7 +8,7 @@ import ./compass
 import ./dips { Dip }
 import ./grid { Coordinate, Point }
 import ./photos { PhotoView }
-import ./state { database, Measurement, Name, Notes, Reading }
+import ./state { database, Measurement, Name, Notes, Reading, State }
 
 pub fn add_routes(edit router: http.Router<Text>) {
   router.write("POST /seasons/:season/measurements", record)
@@ -37,7 +37,7 @@ fn SentReading.reading(self) -> Reading {
   }
 }
 
-data MeasurementView is Json {
+pub data MeasurementView is Json {
   id: Text,
   outcrop: Text,
   easting: Int,
@@ -91,10 +91,10 @@ fn record(caller: SignedIn<Text>, request: Request, season: Str, sent: SentReadi
   })
 }
 
-type PageSize = Int where 1 <= it <= 1_000
-data WantedPage is http.Query { from: Text = "", limit: PageSize = 100 }
+pub type PageSize = Int where 1 <= it <= 1_000
+pub data WantedPage is http.Query { from: Text = "", limit: PageSize = 100 }
 
-data MeasurementPage { measurements: List<MeasurementView>, next: Text? }
+pub data MeasurementPage { measurements: List<MeasurementView>, next: Text? }
 MeasurementPage is Json { writes_null = true }
 
 fn list(
@@ -103,12 +103,25 @@ fn list(
   season: Str,
   wanted: WantedPage,
 ) -> MeasurementPage {
-  database.read(request, state => {
-    access.check_may_open(state, season, caller.id, caller.role)
-    rows = state.measurements.all().under(season)
-    page = rows.page(wanted.from, wanted.limit, ((_, id), measurement) => view(id, measurement))
-    MeasurementPage { measurements: page.items, next: page.next }
-  })
+  database.read(request, state => page_for(caller, state, season, wanted))
+}
+
+pub fn page_for(
+  caller: SignedIn<Text>,
+  state: State,
+  season: Str,
+  wanted: WantedPage,
+) -> MeasurementPage {
+  claim if succeeds {
+    every item in result.measurements {
+      state.measurements.row((season, item.id)) is some(row) and item == view(item.id, row)
+    }
+  }
+
+  access.check_may_open(state, season, caller.id, caller.role)
+  rows = state.measurements.all().under(season)
+  page = rows.page(wanted.from, wanted.limit, ((_, id), measurement) => view(id, measurement))
+  MeasurementPage { measurements: page.items, next: page.next }
 }
 
 fn show(caller: SignedIn<Text>, request: Request, season: Str, id: Str) -> MeasurementView {

@@ -6,7 +6,7 @@ import server/members
 import server/password_reset
 import server/verbs { Verbs }
 import ./access
-import ./state { database, Enrolment, Name, Season }
+import ./state { database, Enrolment, Name, Season, State }
 
 pub fn add_routes(edit router: http.Router<Text>) {
   router.write("POST /seasons", create)
@@ -31,20 +31,29 @@ fn create(leader: Staff<Text>, request: Request, new: NewSeason) -> Response {
 data SeasonList is Json { seasons: List<SeasonView> }
 
 fn list(caller: SignedIn<Text>, request: Request) -> SeasonList {
-  database.read(request, state => {
-    var seasons = List<SeasonView>()
-    for row in state.seasons.all() {
-      if access.may_open(state, row.key(), caller.id, caller.role) {
-        seasons.push(SeasonView { id: row.key(), name: row.value().name })
-      }
-    }
+  database.read(request, state => seasons_for(caller, state))
+}
 
-    SeasonList { seasons }
-  })
+fn seasons_for(caller: SignedIn<Text>, state: State) -> SeasonList {
+  claim every id: Text {
+    result.seasons.any(listed => listed.id == id)
+      == access.belongs(state, id, caller.id, caller.role)
+  }
+
+  claim every listed in result.seasons { state.seasons.row(listed.id)?.name == some(listed.name) }
+
+  var seasons = List<SeasonView>()
+  for row in state.seasons.all() {
+    if access.may_open(state, row.key(), caller.id, caller.role) {
+      seasons.push(SeasonView { id: row.key(), name: row.value().name })
+    }
+  }
+
+  SeasonList { seasons }
 }
 
 data NewStudent is Json { email: Text }
-data StudentView is Json { id: Text, email: Text }
+pub data StudentView is Json { id: Text, email: Text }
 
 // Someone who has no password yet is mailed a code to choose one, so enrolling them again replaces
 // a lost or expired invitation. A student from an earlier season keeps their account.
@@ -62,18 +71,20 @@ fn enrol(leader: Staff<Text>, request: Request, season: Str, new: NewStudent) ->
   })
 }
 
-data StudentList is Json { students: List<StudentView> }
+pub data StudentList is Json { students: List<StudentView> }
 
 fn list_students(leader: Staff<Text>, request: Request, season: Str) -> StudentList {
-  database.read(request, state => {
-    access.check_may_open(state, season, leader.id, leader.role)
-    var students = List<StudentView>()
-    for row in state.enrolments.all().under(season) {
-      students.push(StudentView { id: row.key().1, email: row.value().email })
-    }
+  database.read(request, state => students_for(http.caller_of_staff(leader), state, season))
+}
 
-    StudentList { students }
-  })
+pub fn students_for(caller: SignedIn<Text>, state: State, season: Str) -> StudentList {
+  access.check_may_open(state, season, caller.id, caller.role)
+  var students = List<StudentView>()
+  for row in state.enrolments.all().under(season) {
+    students.push(StudentView { id: row.key().1, email: row.value().email })
+  }
+
+  StudentList { students }
 }
 
 // They keep their account, which may be enrolled in another season.

@@ -17,7 +17,7 @@ pub fn add_routes(edit router: http.Router<Text>) {
 }
 
 // A point in a query, such as 412500,5631200.
-data SentPoint { point: Point }
+pub data SentPoint { point: Point }
 
 SentPoint is Shown {
   fn text(self) -> Text { "{@point.easting},{@point.northing}" }
@@ -34,7 +34,7 @@ SentPoint is FromText {
   }
 }
 
-data WantedSection is http.Query { start: SentPoint, end: SentPoint, within: Distance = 100 }
+pub data WantedSection is http.Query { start: SentPoint, end: SentPoint, within: Distance = 100 }
 
 fn WantedSection.line(self) -> Line {
   claim succeeds == (@start.point != @end.point)
@@ -48,20 +48,25 @@ fn WantedSection.line(self) -> Line {
   Line { start, end }
 }
 
-fn cut_for(caller: SignedIn<Text>, state: State, season: Str, wanted: WantedSection) -> Section {
+pub fn cut_for(
+  caller: SignedIn<Text>,
+  state: State,
+  season: Str,
+  wanted: WantedSection,
+) -> Section {
   access.check_may_open(state, season, caller.id, caller.role)
   section.cut(state, season, wanted.line(), wanted.within)
 }
 
-type Metres = Decimal(1)
+pub type Metres = Decimal(1)
 
 fn metres(length: F64) -> Metres {
   Metres.from_float(length, :half_even) else panic("a length on the grid is finite")
 }
 
-data SectionView is Json { trend: Trend, length: Metres, within: Int, beds: List<BedView> }
+pub data SectionView is Json { trend: Trend, length: Metres, within: Int, beds: List<BedView> }
 
-data BedView {
+pub data BedView {
   measurement_id: Text,
   outcrop: Text,
   along: Metres,
@@ -96,12 +101,14 @@ fn describe(
   database.read(request, state => view_for(caller, state, season, wanted))
 }
 
-fn view_for(
+pub fn view_for(
   caller: SignedIn<Text>,
   state: State,
   season: Str,
   wanted: WantedSection,
 ) -> SectionView {
+  claim succeeds
+    == (access.belongs(state, season, caller.id, caller.role) and wanted.start != wanted.end)
   claim if succeeds and wanted.line() returns line { result.trend == line.trend() }
 
   // The reply has each of this season's near beds once, and no other.

@@ -1,11 +1,11 @@
 // The route that exports a season's whole notebook as a spreadsheet.
 import csv
-import server/http { Request, Response, Staff }
+import server/http { Request, Response, SignedIn, Staff }
 import server/sheets
 import server/verbs { Verbs }
 import ./access
 import ./compass
-import ./state { database, Measurement }
+import ./state { database, Measurement, State }
 
 pub fn add_routes(edit router: http.Router<Text>) {
   // The sheet is built in memory. With the longest notes in every row, a full one is 340 MB.
@@ -58,15 +58,17 @@ fn cell(column: Column, id: Str, measurement: Measurement) -> Text {
 }
 
 fn download(leader: Staff<Text>, request: Request, season: Str) -> Response {
-  database.read(request, state => {
-    access.check_may_open(state, season, leader.id, leader.role)
-    var sheet = csv.Writer.for_people(',', Column.all.map(column => column.format))
-    sheet.write_row(Column.all.map(column => Text(column.name)))
-    for row in state.measurements.all().under(season) {
-      (id, measurement) = (row.key().1, row.value())
-      sheet.write_row(Column.all.map(column => cell(column, id, measurement)))
-    }
+  database.read(request, state => sheet_for(http.caller_of_staff(leader), state, season))
+}
 
-    sheets.download("notebook.csv", sheet)
-  })
+pub fn sheet_for(caller: SignedIn<Text>, state: State, season: Str) -> Response {
+  access.check_may_open(state, season, caller.id, caller.role)
+  var sheet = csv.Writer.for_people(',', Column.all.map(column => column.format))
+  sheet.write_row(Column.all.map(column => Text(column.name)))
+  for row in state.measurements.all().under(season) {
+    (id, measurement) = (row.key().1, row.value())
+    sheet.write_row(Column.all.map(column => cell(column, id, measurement)))
+  }
+
+  sheets.download("notebook.csv", sheet)
 }
