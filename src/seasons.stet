@@ -78,9 +78,29 @@ fn list_students(leader: Staff<Text>, request: Request, season: Str) -> StudentL
 }
 
 pub fn students_for(caller: SignedIn<Text>, state: State, season: Str) -> StudentList {
+  claim if succeeds {
+    every id: Text {
+      if state.enrolments.row((season, id)) is not none {
+        result.students.any(listed => listed.id == id)
+      }
+    }
+  }
+
+  claim if succeeds {
+    every listed in result.students {
+      state.enrolments.row((season, listed.id))?.email == some(listed.email)
+    }
+  }
+
   access.check_may_open(state, season, caller.id, caller.role)
   var students = List<StudentView>()
   for row in state.enrolments.all().under(season) {
+    invariant every id: Text {
+      if state.enrolments.row((season, id)) is not none {
+        _rest.rows_left().has((season, id)) or students.any(listed => listed.id == id)
+      }
+    }
+
     students.push(StudentView { id: row.key().1, email: row.value().email })
   }
 

@@ -57,17 +57,43 @@ fn cell(column: Column, id: Str, measurement: Measurement) -> Text {
   }
 }
 
+fn write_measurement(edit sheet: csv.Writer, id: Str, measurement: Measurement) {
+  sheet.write_row(Column.all.map(column => cell(column, id, measurement)))
+}
+
 fn download(leader: Staff<Text>, request: Request, season: Str) -> Response {
   database.read(request, state => sheet_for(http.caller_of_staff(leader), state, season))
 }
 
 pub fn sheet_for(caller: SignedIn<Text>, state: State, season: Str) -> Response {
+  // Every cell is from one of this season's measurements, and each of those gets a row.
+  claim before cell(_, id, measurement) {
+    identical(state.measurements.row((season, id)), some(measurement))
+  }
+
+  claim if succeeds {
+    csv.Writer.write_row.calls.size == 1 + state.measurements.count_under(season)
+  }
+
+  claim if succeeds {
+    every id: Text {
+      if state.measurements.row((season, id)) is not none { write_measurement(_, id, _) called }
+    }
+  }
+
   access.check_may_open(state, season, caller.id, caller.role)
   var sheet = csv.Writer.for_people(',', Column.all.map(column => column.format))
   sheet.write_row(Column.all.map(column => Text(column.name)))
   for row in state.measurements.all().under(season) {
-    (id, measurement) = (row.key().1, row.value())
-    sheet.write_row(Column.all.map(column => cell(column, id, measurement)))
+    invariant csv.Writer.write_row.calls.size + _rest.rows_left().size()
+      == 1 + state.measurements.count_under(season)
+    invariant every id: Text {
+      if state.measurements.row((season, id)) is not none {
+        _rest.rows_left().has((season, id)) or write_measurement(_, id, _) called
+      }
+    }
+
+    write_measurement(edit sheet, row.key().1, row.value())
   }
 
   sheets.download("notebook.csv", sheet)
