@@ -1,23 +1,30 @@
 import ./compass { Azimuth, Bearing }
 import ./dips { Dip }
-import ./grid { Line }
+import ./grid { Coordinate, Distance, Line }
+import ./plot { Mark, Spot, Stroke, number, read_plot }
 import ./state { Measurement, Name, Reading, State }
+
+fn draw_beds(line: Line, within: Distance, readings: [Reading]) -> Text {
+  var notebook = State {}
+  for id, reading in readings {
+    notebook.measurements.insert(("spring", "{id}"), Measurement {
+      author_id: "",
+      author_email: "",
+      recorded_at: Moment.epoch(),
+      reading,
+    })
+  }
+
+  draw(section.cut(notebook, "spring", line, within)).text()
+}
 
 // Draws a line that runs 800 m east, with one bed 200 m along it and 50 m to its north. That fills
 // the picture at a pixel to the metre.
 fn picture_of(outcrop: Name, strike: Azimuth, dip: Dip) -> Text {
   place = Point { easting: 200, northing: 50 }
   reading = Reading { outcrop, place, strike: Bearing(strike), dip, notes: "" }
-  var notebook = State {}
-  notebook.measurements.insert(("spring", "1"), Measurement {
-    author_id: "",
-    author_email: "",
-    recorded_at: Moment.epoch(),
-    reading,
-  })
-
   line = Line { start: Point { easting: 0, northing: 0 }, end: Point { easting: 800, northing: 0 } }
-  draw(section.cut(notebook, "spring", line, 100)).text()
+  draw_beds(line, 100, [reading])
 }
 
 test "a bed is drawn in its place, and slopes the way that it dips" {
@@ -27,6 +34,107 @@ test "a bed is drawn in its place, and slopes the way that it dips" {
 
   toward_start = picture_of("Quarry", 225, 45)
   expect toward_start.contains(`rotate(225.0)`) and toward_start.contains(`rotate(144.7)`)
+}
+
+fn bed(easting: Coordinate, northing: Coordinate, strike: Azimuth, dip: Dip) -> Reading {
+  place = Point { easting, northing }
+  Reading { outcrop: "Dips {dip}", place, strike: Bearing(strike), dip, notes: "" }
+}
+
+// Whatever way the line runs, some are on each side of it and some are past an end. No two have the
+// same dip, so a symbol is known by its label.
+const scattered: List<Reading> = [
+  bed(300, 100, 30, 45),
+  bed(-200, 250, 115, 20),
+  bed(-150, -300, 200, 70),
+  bed(100, -200, 340, 60),
+  bed(0, 400, 75, 90),
+  bed(50, 50, 10, 0),
+]
+
+// Angles are drawn to a tenth of a degree.
+fn is_same_way(degrees: F64, other: F64) -> Bool {
+  (degrees - other).to_radians().cos() >= 0.15.to_radians().cos()
+}
+
+fn labelled(marks: [Mark], text: Str) -> Mark {
+  [mark] = marks.filter(mark => mark.labels[0].text == text) else panic("{text} isn't there once")
+  mark
+}
+
+fn bearing(from: Point, to: Point) -> F64 {
+  F64(to.easting - from.easting).atan2(F64(to.northing - from.northing)).to_degrees()
+}
+
+fn distance(from: Point, to: Point) -> F64 {
+  F64(to.easting - from.easting).hypot(F64(to.northing - from.northing))
+}
+
+// This reads the map as a geologist would, and takes every bearing from its north arrow.
+test "on a line in any direction, the north arrow and every symbol agree with the ground" {
+  east = each(-500, -320, -90, 0, 150, 500)
+  north = each(-500, -210, 0, 40, 380, 500)
+  if (east, north) == (0, 0) { return }
+  start = Point { easting: 20, northing: -30 }
+  line = Line { start, end: Point { easting: 20 + east, northing: north - 30 } }
+  picture = read_plot(draw_beds(line, 1_000, scattered))
+  [on_map, in_section] = picture.lines else panic("the line is drawn twice")
+  expect picture.marks.size == 1 + 2 * scattered.size
+  expect picture.marks.all(mark => 0.0 < mark.at.x < 960.0 and 0.0 < mark.at.y < 620.0)
+  expect (on_map.from.x, on_map.to.x) == (in_section.from.x, in_section.to.x)
+  for (letter, x) in [("A", on_map.from.x), ("B", on_map.to.x)] {
+    expect picture.labels.count(label => label.text == letter and label.at.x == x) == 2
+  }
+
+  arrow = labelled(picture.marks, "N")
+  up = Stroke { from: arrow.at, to: arrow.strokes[0].from }.heading()
+  expect is_same_way(Stroke { from: arrow.at, to: arrow.labels[0].at }.heading(), up)
+  expect is_same_way(on_map.heading() - up, bearing(start, line.end))
+
+  pixels_per_metre = on_map.length() / distance(start, line.end)
+  for reading in scattered {
+    symbol = labelled(picture.marks, "{reading.dip}")
+    way = (up + bearing(start, reading.place)).to_radians()
+    pixels = distance(start, reading.place) * pixels_per_metre
+    place = Spot { x: on_map.from.x + pixels * way.sin(), y: on_map.from.y - pixels * way.cos() }
+    expect Stroke { from: symbol.at, to: place }.length() < 1.0
+    check_symbol(symbol, reading, up)
+
+    trace = labelled(picture.marks, reading.outcrop)
+    expect trace.at == Spot { x: symbol.at.x, y: in_section.from.y }
+    check_trace(trace, reading, bearing(start, line.end))
+  }
+}
+
+// The long stroke lies along strike. The tick and the label are on the side that the bed dips to,
+// though a level or a vertical bed has a tick on both sides.
+fn check_symbol(symbol: Mark, reading: Reading, up: F64) {
+  [long, tick] = symbol.strokes else panic("a symbol has two strokes")
+  strike = up + F64(reading.strike.azimuth)
+  expect is_same_way(long.heading(), strike) or is_same_way(long.heading(), strike + 180.0)
+  expect is_same_way(Stroke { from: symbol.at, to: tick.to }.heading(), strike + 90.0)
+  expect (tick.from == symbol.at) == (0 < reading.dip < 90)
+
+  // A label is placed by its baseline, which is 4 pixels below its middle.
+  middle = Spot { ..symbol.labels[0].at, y: symbol.labels[0].at.y - 4.0 }
+  expect (Stroke { from: symbol.at, to: middle }.heading() - strike - 90.0).to_radians().cos()
+    > 0.999
+}
+
+// The trace goes down into the ground, and falls to the right as much as the bed does toward B.
+fn check_trace(trace: Mark, reading: Reading, trend: F64) {
+  [stroke] = trace.strokes else panic("a trace has one stroke")
+  downhill = (trend - F64(reading.strike.azimuth + 90)).to_radians().cos()
+  plunge = (F64(reading.dip).to_radians().tan() * downhill).atan().to_degrees()
+  heading = if plunge >= 0.0 { 90.0 + plunge } else { 270.0 + plunge }
+  expect is_same_way(stroke.heading(), if reading.dip == 0 { 90.0 } else { heading })
+  expect (number(trace.labels[1].text.trim_suffix("°")) - plunge.abs()).abs() <= 0.15
+}
+
+test "a bed that's far past either end of the line is still in the picture" {
+  line = Line { start: Point { easting: 0, northing: 0 }, end: Point { easting: 30, northing: 40 } }
+  picture = read_plot(draw_beds(line, 1_000, [bed(-300, -400, 0, 10), bed(600, 800, 0, 20)]))
+  expect labelled(picture.marks, "10").at.x == 80.0 and labelled(picture.marks, "20").at.x == 880.0
 }
 
 test "an outcrop's name can't add markup or spoil the picture" {
