@@ -36,6 +36,7 @@ proof fn nearest_place(x: Int, y: Int, u: Int, v: Int, distance: Int) {
     prove every part: Int, whole: Int {
       if is_within(x, y, u, v, distance, part, whole) { square(u) + square(v) <= square(distance) }
     } by {
+      // No place on the line is nearer than its start.
       start_is_nearest(x, y, u, v, distance, part, whole)
     }
   } else if along >= length_squared {

@@ -149,12 +149,14 @@ pub fn view_for(
   }
 
   Section { line, within, beds } = cut_for(caller, state, season, wanted)
-  SectionView {
-    trend: line.trend(),
-    length: metres(line.length()),
-    within,
-    beds: beds.map(bed => BedView(bed)),
+  views = beds.map(bed => BedView(bed))
+
+  // Without this step, the proof needs a long search.
+  prove every id: Text {
+    views.count(bed => bed.measurement_id == id) == beds.count(bed => bed.measurement_id == id)
   }
+
+  SectionView { trend: line.trend(), length: metres(line.length()), within, beds: views }
 }
 
 // The picture has students' words in it, so it's sent as an upload would be, with scripts turned
