@@ -11,7 +11,7 @@
 2. A bed's dip direction is its strike plus 90 degrees, modulo 360.
 3. An apparent dip is never more than the true dip. It equals the true dip on a section that's perpendicular to strike, and it's zero on one that runs along strike.
 4. A section shows every bed that's near its line, and no other.
-5. Only the leader and a season's students can see its notebook, and only the leader decides who those students are. Nothing that I'm sent depends on a season that I'm not in.
+5. Only the leader and a season's students can see its notebook, and only the leader decides who those students are. Nothing that I'm sent about one season depends on another's notebook, except that my own photos count toward one quota.
 6. Nobody but me or the leader can change or delete what I recorded, and nobody can change the address and time that it shows.
 7. A measurement or a photo that the service has accepted isn't lost, and the leader's sheet has every measurement.
 
