@@ -17,6 +17,7 @@ from xml.etree import ElementTree
 MAX_MEASUREMENTS = 20_000
 MAX_PHOTO_BYTES = 32 << 20
 WRITERS = 16
+MEMORY = "1G"  # the notebook takes 400 MB of it, so there's no room for a reply of that size
 ROCK = "\N{ROCK}"  # four bytes, the most that a character can take
 OUTCROP = "Q<&\x01" + ROCK * 196
 NOTES = ROCK * 4_000
@@ -31,6 +32,7 @@ def server():
         "LEADER_PASSWORD": LEADER["password"],
         "MAIL_FROM": "notebook@example.com",
         "SMTP": "log",
+        "STET_MEMORY": MEMORY,
     }
     with open("server.log", "a") as log:
         process = subprocess.Popen(
