@@ -29,6 +29,10 @@ fn add_routes(edit router: http.Router<Text>, mail_sender: Str) {
       or route.text is "GET /seasons" | "GET /convert" | "GET /healthz"
   }
 
+  // A reply that outgrows a request's usual memory has to be streamed. Raising the limit would only
+  // work on a large machine.
+  claim before http.Router.with(_, options, _) { options.memory is none }
+
   accounts.add_routes(edit router)
   bearings.add_routes(edit router)
   seasons.add_routes(edit router)
