@@ -31,7 +31,8 @@ fn try_to_read(read: Read, caller: SignedIn<Text>, state: State, inputs: Inputs)
     :measurement | :photo => { _ = access.measurement_to_read(state, caller, season, id) }
     :section => { _ = sections.view_for(caller, state, season, section) }
     :picture => { _ = sections.cut_for(caller, state, season, section) }
-    :sheet => { _ = sheet.sheet_for(caller, state, season) }
+    // A row that was sent ahead of the refusal would turn it into a 403, and break the claim below.
+    :sheet => sheet.write_sheet(caller, state, season, _ => fail error.forbidden())
   }
 }
 

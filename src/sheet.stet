@@ -1,6 +1,7 @@
 // The route that exports a season's whole notebook as a spreadsheet.
 import csv
-import server/http { Request, Response, SignedIn, Staff }
+import error
+import server/http { SignedIn, Staff }
 import server/sheets
 import server/verbs { Verbs }
 import ./access
@@ -8,11 +9,11 @@ import ./compass
 import ./state { database, Measurement, State }
 
 pub fn add_routes(edit router: http.Router<Text>) {
-  // The sheet is built in memory. With the longest notes in every row, a full one is 340 MB.
-  router.with(http.Options { memory: 2 << 30, cpu: 30s }, group => {
-    group.read("GET /seasons/:season/notebook.csv", download)
-  })
+  router.stream("GET /seasons/:season/notebook.csv", download)
 }
+
+// Without this, Excel shows letters outside ASCII wrongly.
+const byte_order_mark = "\u{feff}"
 
 table Column             | format: csv.ColumnFormat {
   outcrop                | :words
@@ -57,15 +58,33 @@ fn cell(column: Column, id: Str, measurement: Measurement) -> Text {
   }
 }
 
-fn write_measurement(edit sheet: csv.Writer, id: Str, measurement: Measurement) {
-  sheet.write_row(Column.all.map(column => cell(column, id, measurement)))
+fn csv_row(cells: [Text]) -> Text {
+  var writer = csv.Writer.for_people(',', Column.all.map(column => column.format))
+  writer.write_row(cells)
+  writer.take_text()
 }
 
-fn download(leader: Staff<Text>, request: Request, season: Str) -> Response {
-  database.read(request, state => sheet_for(http.caller_of_staff(leader), state, season))
+fn measurement_row(id: Str, measurement: Measurement) -> Text {
+  csv_row(Column.all.map(column => cell(column, id, measurement)))
 }
 
-pub fn sheet_for(caller: SignedIn<Text>, state: State, season: Str) -> Response {
+// A full sheet can be 340 MB, so it's sent a row at a time. Keeping one State for the whole
+// download shows the notebook at one moment, and only costs the memory of the rows that change
+// meanwhile.
+fn download(leader: Staff<Text>, edit out: http.Stream, season: Str) {
+  state = database.state()
+  file = http.user_file_download(sheets.content_type, "notebook.csv", [])
+  out.send_with(file, body => {
+    write_sheet(http.caller_of_staff(leader), state, season, row => body.add(row))
+  })
+}
+
+pub fn write_sheet(
+  caller: SignedIn<Text>,
+  state: State,
+  season: Str,
+  add: fn(Str) fails error.Error,
+) {
   // Every cell is from one of this season's measurements, and each of those gets a row.
   claim before cell(_, id, measurement) {
     identical(state.measurements.row((season, id)), some(measurement))
@@ -77,24 +96,21 @@ pub fn sheet_for(caller: SignedIn<Text>, state: State, season: Str) -> Response 
 
   claim if succeeds {
     every id: Text {
-      if state.measurements.row((season, id)) is not none { write_measurement(_, id, _) called }
+      if state.measurements.row((season, id)) is not none { measurement_row(id, _) called }
     }
   }
 
   access.check_may_open(state, season, caller.id, caller.role)
-  var sheet = csv.Writer.for_people(',', Column.all.map(column => column.format))
-  sheet.write_row(Column.all.map(column => Text(column.name)))
+  add(byte_order_mark + csv_row(Column.all.map(column => Text(column.name))))
   for row in state.measurements.all().under(season) {
     invariant csv.Writer.write_row.calls.size + _rest.rows_left().size()
       == 1 + state.measurements.count_under(season)
     invariant every id: Text {
       if state.measurements.row((season, id)) is not none {
-        _rest.rows_left().has((season, id)) or write_measurement(_, id, _) called
+        _rest.rows_left().has((season, id)) or measurement_row(id, _) called
       }
     }
 
-    write_measurement(edit sheet, row.key().1, row.value())
+    add(measurement_row(row.key().1, row.value()))
   }
-
-  sheets.download("notebook.csv", sheet)
 }

@@ -19,6 +19,9 @@ test "the leader's sheet has each of the season's measurements, in both notation
 
     reply = leader.get("{spring}/notebook.csv")
     expect reply.header("content-type") == sheets.content_type
+    expect reply.header("content-disposition").starts_with(`attachment; filename="notebook.csv"`)
+    expect reply.header("content-security-policy").starts_with("sandbox")
+    expect reply.body.starts_with("\u{feff}outcrop,")
     rows = rows_in(reply)
     expect rows.size == 3 and rows[2][0] == "Crag"
     expect rows[0].join(" ")

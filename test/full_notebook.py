@@ -101,8 +101,16 @@ def check_section(client, season):
     assert len(picture.findall(".//{*}circle")) == MAX_MEASUREMENTS
 
 
-def check_sheet(client, season):
-    sheet = client.get(f"{season}/notebook.csv").decode("utf-8-sig")
+def check_sheet(token, season, last_id):
+    """The notebook changes while the download is stalled, which mustn't show in the sheet."""
+    download = Client(token)
+    download.connection.request("GET", f"{season}/notebook.csv", headers=download.headers)
+    response = download.connection.getresponse()
+    assert response.status == 200, (response.status, response.read(300))
+    Client(token).call("DELETE", f"{season}/measurements/{last_id}", 204)
+    Client(token).post(f"{season}/measurements", reading(-1))
+
+    sheet = response.read().decode("utf-8-sig")
     rows = list(csv.DictReader(io.StringIO(sheet, newline="")))
     assert sorted(int(row["easting"]) for row in rows) == list(range(MAX_MEASUREMENTS))
     for row in rows:
@@ -140,7 +148,7 @@ def main():
         client = Client(token)
         assert client.get(f"{photos}/{photo_id}") == photo
         check_section(client, season)
-        check_sheet(client, season)
+        check_sheet(token, season, ids[-1])
 
 
 main()
