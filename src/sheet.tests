@@ -42,8 +42,9 @@ test "a spreadsheet won't run an outcrop's name, or turn it into a date" with sc
     spring = start_season(leader, "Spring")
     expect rows_in(leader.get("{spring}/notebook.csv")).size == 1
 
-    for outcrop in ["=1+1", "3-4"] { _ = measure(leader, spring, outcrop) }
+    for outcrop in ["=1+1", "3-4", "MAR12"] { _ = measure(leader, spring, outcrop) }
     rows = rows_in(leader.get("{spring}/notebook.csv"))
     expect rows[1][0] == "'=1+1" and rows[2][0] == "'3-4"
+    expect rows[3][0] == "'MAR12"
   })
 }
