@@ -1,5 +1,8 @@
 import server/scenarios { Reply }
 import ./course { attach_photo, log_in, measure, start_season, student, with_server }
+import ./compass { Bearing }
+import ./grid { Point }
+import ./state { Name, Reading }
 
 fn rows_in(reply: Reply) -> List<List<Text>> { csv.rows(reply.body, ',') }
 
@@ -47,4 +50,50 @@ test "a spreadsheet won't run an outcrop's name, or turn it into a date" with sc
     expect rows[1][0] == "'=1+1" and rows[2][0] == "'3-4"
     expect rows[3][0] == "'MAR12"
   })
+}
+
+// Returns the outcrop's name and the notes, as the sheet has them when both are this text.
+fn exported(text: Name) -> (Text, Text) {
+  place = Point { easting: 0, northing: 0 }
+  reading = Reading { outcrop: text, place, strike: Bearing(30), dip: 45, notes: text }
+  measurement = Measurement {
+    author_id: "",
+    author_email: "",
+    recorded_at: Moment.epoch(),
+    reading,
+  }
+
+  [cells] = csv.rows(measurement_row("id", measurement), ',') else panic("it's one row")
+  (cells[Int(Column.outcrop)], cells[Int(Column.notes)])
+}
+
+fn is_marked(text: Text) -> Bool { exported(text) == ("'{text}", "'{text}") }
+
+test "a name or a note that's a date in any usual form is marked" {
+  months = "Jan January Feb February Mar March Apr April May Jun June Jul July Aug August "
+    + "Sep Sept September Oct October Nov November Dec December 3 03"
+  for month in months.words() {
+    for gap in ["", " ", "-", "/", ". ", ", "] {
+      if gap == "" and month[0].is_digit() { continue }
+      for date in [
+        "{month}{gap}12",
+        "1{gap}{month}",
+        "{month}{gap}2027",
+        "7{gap}{month}{gap}27",
+        "{month}{gap}7, 2027",
+        "7{gap}{month} 9:30 pm",
+      ] {
+        expect is_marked(date) and is_marked(date.upper_ascii()) and is_marked(date.lower_ascii())
+      }
+    }
+  }
+}
+
+test "a name or a note that's a time of day is marked" {
+  expect is_marked(each("9:30", "2pm", "2 PM", "9:30 am", "12 A", "9:30 p"))
+}
+
+test "any other name or note is left as it is" {
+  text: Text = each("12", "Stop 3", "12a", "A 12", "MA12", "May", "Marl 2", "May Hill 2", "Marô 2")
+  expect exported(text) == (text, text)
 }
