@@ -31,6 +31,6 @@
 - Of two corrections to one measurement, the later replaces the earlier.
 - A photo is kept as it was sent, including any location in it. The sheet has each measurement's number of photos, and not the photos.
 - The sheet shows the notebook as it was when the download began.
-- The sheet puts a ' before a name or a note that a spreadsheet would run as a formula or turn into a date or a number.
+- The sheet puts a ' before a name or a note that a spreadsheet would run as a formula or turn into a date, a time or a number, such as =A1, MAR12 or 007. It knows only the English months. A line within a note that could run as a formula gets one too, as in "'- shale".
 - A name has at most 200 characters, and notes 4,000. A coordinate is within 100,000 km of the grid's origin.
 - A notebook holds 20,000 measurements, and a measurement 20 photos of up to 32 MiB. Each person can store 16 GiB of photos.

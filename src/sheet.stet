@@ -58,8 +58,36 @@ fn cell(column: Column, id: Str, measurement: Measurement) -> Text {
   }
 }
 
+const months: List<Text> = [
+  "january", "february", "march", "april", "may", "june", "july", "august", "september", "october",
+  "november", "december",
+]
+
+const between_date_words = ascii_set("0123456789 -/.,:")
+
+// Whether the text has words, and they're all ones that a date or a time has, as in MAR12 or 2 pm.
+fn has_only_date_words(text: Str) -> Bool {
+  lower = text.lower_ascii()
+  var has_word = false
+  for word in lower.split_in(between_date_words) {
+    if word.is_empty() { continue }
+    is_month = word.size >= 3 and months.any(month => month.starts_with(word))
+    is_half_day = word is "am" | "pm" or (word is "a" | "p" and lower.ends_with(" {word}"))
+    if not is_month and not is_half_day { return false }
+    has_word = true
+  }
+
+  has_word
+}
+
+// :words doesn't mark a date that has letters. :codes does, but it would also mark "Stop 3".
+fn Column.format_for(self, text: Str) -> csv.ColumnFormat {
+  if @format == :words and has_only_date_words(text) { :codes } else { @format }
+}
+
 fn csv_row(cells: [Text]) -> Text {
-  var writer = csv.Writer.for_people(',', Column.all.map(column => column.format))
+  formats = Column.all.map(column => column.format_for(cells[Int(column)]))
+  var writer = csv.Writer.for_people(',', formats)
   writer.write_row(cells)
   writer.take_text()
 }
