@@ -26,6 +26,7 @@ test azimuth_of {
   "S90W"      => 270
   "n05e"      => 5
   " N 30° E " => 30
+  "N 30 ° E"  => 30
   "030"       => 30
   "359°"      => 359
 }
