@@ -64,6 +64,19 @@ test "every azimuth reads back from its text, in either notation" {
   }
 }
 
+test "spaces between a bearing's parts, a degree sign and lower case don't change it" {
+  gaps = ["", " ", "  "]
+  (outer, before, after) = (each(gaps), each(gaps), each(gaps))
+  sign = each("", "°", " °", "  °")
+  for azimuth in 0..360 {
+    Quadrant { from, angle, toward } = to_quadrant(azimuth)
+    quadrant = "{Char(from.letter)}{before}{angle}{sign}{after}{Char(toward.letter)}"
+    for text in [quadrant, quadrant.lower_ascii(), "{azimuth}{sign}"] {
+      expect azimuth_of("{outer}{text}{outer}") == azimuth
+    }
+  }
+}
+
 test "any text is read or refused without a panic" (text: Text) {
   _ = parse_bearing(text)
   _ = parse_bearing("N{text}E")
