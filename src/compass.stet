@@ -52,8 +52,8 @@ fn parse_quadrant(text: Str) -> Quadrant? {
   Quadrant { from, angle: try QuadrantAngle.of(angle), toward }
 }
 
-// Reads 30, and also 030 or 30°.
-fn parse_degrees(text: Str) -> Int? { Int.of(try text.trim().trim_suffix("°").to_u64()) }
+// Reads 30, and also 030, 30° or 30 °.
+fn parse_degrees(text: Str) -> Int? { Int.of(try text.trim().trim_suffix("°").trim_end().to_u64()) }
 
 // A direction in both notations.
 pub type Bearing { pub readonly azimuth: Azimuth, pub readonly quadrant: Quadrant }
