@@ -112,6 +112,7 @@ pub fn page_for(
   season: Str,
   wanted: WantedPage,
 ) -> MeasurementPage {
+  claim succeeds == access.belongs(state, season, caller.id, caller.role)
   claim if succeeds {
     every item in result.measurements {
       state.measurements.row((season, item.id)) is some(row) and item == view(item.id, row)

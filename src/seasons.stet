@@ -9,6 +9,11 @@ import ./access
 import ./state { database, Enrolment, Name, Season, State }
 
 pub fn add_routes(edit router: http.Router<Text>) {
+  // Only the leader may see the students' addresses.
+  claim before http.Router.adds(_, route, _) {
+    route.entry is :staff or route.text == "GET /seasons"
+  }
+
   router.write("POST /seasons", create)
   router.read("GET /seasons", list)
   router.write("POST /seasons/:season/students", enrol)
@@ -78,6 +83,7 @@ fn list_students(leader: Staff<Text>, request: Request, season: Str) -> StudentL
 }
 
 pub fn students_for(caller: SignedIn<Text>, state: State, season: Str) -> StudentList {
+  claim succeeds == access.belongs(state, season, caller.id, caller.role)
   claim if succeeds {
     every id: Text {
       if state.enrolments.row((season, id)) is not none {

@@ -125,6 +125,7 @@ pub fn view_for(
       state.measurements.row((season, bed.measurement_id))?.reading is some(reading)
         and bed.outcrop == reading.outcrop
         and bed.strike.azimuth == reading.strike.azimuth
+        and bed.strike.quadrant == reading.strike.quadrant.text()
         and bed.dip == reading.dip
         and bed.apparent_dip == dips.apparent_dip(reading.strike.azimuth, reading.dip, result.trend)
         and bed.dips_toward == dips.dips_toward(reading.strike.azimuth, reading.dip, result.trend)

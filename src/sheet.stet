@@ -9,6 +9,8 @@ import ./compass
 import ./state { database, Measurement, State }
 
 pub fn add_routes(edit router: http.Router<Text>) {
+  claim before http.Router.adds(_, route, _) { route.entry is :staff }
+
   router.stream("GET /seasons/:season/notebook.csv", download)
 }
 
