@@ -26,6 +26,7 @@
 - A section takes no account of height, and isn't saved.
 - Enrolling someone who already has a password sends no mail. Enrolling someone who hasn't chosen one sends a new invitation, and ends the old one.
 - An invitation lasts a week, and a reset code an hour. Each works once, and using it ends that person's sessions. Nobody is sent another by `/forgot` while they have an unused one that is under ten minutes old.
+- `/forgot` sends someone who hasn't chosen a password a new invitation, for another week. Once theirs has expired it sends nothing, and the leader has to enrol them again.
 - A student who is removed loses the notebook at once, and their measurements stay in it under their address. If they then repeat an earlier write with its `Idempotency-Key`, in any season, they get 409 and not the first reply.
 - Every leader can open and manage every season. A season can't be renamed, closed or deleted.
 - Of two corrections to one measurement, the later replaces the earlier.

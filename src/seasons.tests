@@ -45,6 +45,24 @@ test "enrolling someone again replaces an invitation that has expired" with scen
   })
 }
 
+test "asking for a code replaces an invitation, but only until it has expired" with scenarios {
+  with_server(() => {
+    leader = log_in("leader")
+    spring = start_season(leader, "Spring")
+    first = mailed_code("ann", () => { _ = course.enrol(leader, spring, "ann") })
+    _ = mailed_code("bo", () => { _ = course.enrol(leader, spring, "bo") })
+    move_clock(day * 6)
+    second = mailed_code("ann", () => { _ = course.forget_password("ann") })
+    expect set_password(first, "ann password").status() == 403
+
+    move_clock(day * 6)
+    expect set_password(second, "ann password").status() == 204
+    since = checkpoint()
+    expect course.forget_password("bo").status() == 202
+    expect consistently(20s, () => since.outgoing_calls("MAIL").is_empty())
+  })
+}
+
 test "two enrolments of one address at once make one student" with scenarios {
   with_server(() => {
     leader = log_in("leader")
