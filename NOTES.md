@@ -5,6 +5,11 @@
 - **How near is "nearby"?** Here it's within 100 m of the section line, unless the request gives another distance.
 - **Is there one notebook, or one for each season?** Here each season has its own, which only its students and the leader can open.
 - **Who may correct a measurement?** Here it's the student who recorded it, or the leader. The same goes for its photos.
+- **Should apparent dips use the line's exact direction?** Here they use its trend, rounded to a tenth of a degree, so that two whole-metre points along any strike can give zero. On a line close to strike, that moves the answer by up to 0.3° for a dip of 80, 0.6° for 85 and 2.9° for 89, and a vertical bed can show 0 in place of 90.
+- **Can a leader step down, or a student become one?** Here neither. Changing `LEADER_EMAIL` adds a leader, and the earlier one keeps every season.
+- **Should removing a student end their invitation?** Here it doesn't. Whoever gets one at a mistyped address can still make an account, which opens no season.
+- **Should a correction that leaves out `notes` keep them?** Here it erases them, since a correction replaces the whole reading.
+- **Should one student's share be limited?** Here anyone in a season can fill its notebook, and the leader can only delete one measurement at a time. A person's photo quota counts all their seasons, including any that they've been removed from.
 
 ## What must always hold
 1. A bearing that I convert from an azimuth to quadrant notation and back is the same azimuth, and the two notations that are stored for my strike agree.
@@ -16,7 +21,7 @@
 7. A measurement or a photo that the service has accepted isn't lost, and the leader's sheet has every measurement.
 
 ## Other rules
-- Strikes and dips are whole degrees: 0 to 359, and 0 to 90. An azimuth of 360 is refused. A level bed still needs a strike.
+- Strikes and dips are whole degrees: 0 to 359, and 0 to 90. An azimuth of 360 is refused. A level bed still needs a strike. A strike can't have a decimal point, even as in 30.0.
 - A quadrant strike gives a direction, as the right-hand rule needs. So N30E dips to the south-east, and S30W to the north-west.
 - A bearing may be written in lower case, or with spaces and a degree sign, as in "n 30° e".
 - The cardinal points are stored as N0E, N90E, S0E and N90W, however they were written.
@@ -29,6 +34,7 @@
 - `/forgot` sends someone who hasn't chosen a password a new invitation, for another week. Once theirs has expired it sends nothing, and the leader has to enrol them again.
 - A student who is removed loses the notebook at once, and their measurements stay in it under their address. If they then repeat an earlier write with its `Idempotency-Key`, in any season, they get 409 and not the first reply.
 - Every leader can open and manage every season. A season can't be renamed, closed or deleted.
+- A `from` that isn't a page's `next` gets the first page.
 - Of two corrections to one measurement, the later replaces the earlier.
 - A photo is kept as it was sent, including any location in it. The sheet has each measurement's number of photos, and not the photos.
 - The sheet shows the notebook as it was when the download began.
