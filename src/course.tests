@@ -65,6 +65,9 @@ pub fn reading(outcrop: Str, easting: Int, northing: Int, strike: Str, dip: Int)
   "\{\"outcrop\":{json.quote(outcrop)},{place},\"strike\":{strike},\"dip\":{dip}}"
 }
 
+// Adds `notes`, which is JSON, to such a body.
+pub fn with_notes(body: Str, notes: Str) -> Text { "{body.trim_suffix("}")},\"notes\":{notes}}" }
+
 // Records a bed, and returns the measurement's path.
 pub fn measure(
   person: TestClient,

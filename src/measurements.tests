@@ -1,6 +1,7 @@
+import json
 import tasks
-import server/scenarios { anonymous }
-import ./course { log_in, measure, start_season, student, with_server }
+import server/scenarios { anonymous, kill, start }
+import ./course { log_in, measure, start_season, student, with_notes, with_server }
 
 test "a strike in either notation is kept in both, for the whole season to see" with scenarios {
   with_server(() => {
@@ -85,6 +86,62 @@ test "only its author or the leader corrects or deletes a measurement" with scen
     expect ann.put(quarry, course.reading("Mill Quarry", 0, 0, "30", 5)).int_at("dip") == 5
     expect ann.delete(quarry).status() == 204
     expect ann.get(quarry).status() == 404
+  })
+}
+
+fn mill_quarry(strike: Str, dip: Int) -> Text {
+  course.reading("Mill Quarry", 412_500, 5_631_230, json.quote(strike), dip)
+}
+
+test "a correction that leaves out the notes keeps them" with scenarios {
+  with_server(() => {
+    leader = log_in("leader")
+    spring = start_season(leader, "Spring")
+    ann = student(leader, spring, "ann")
+    notes = "Graded sandstone, younging east"
+    saved =
+      ann.post("{spring}/measurements", with_notes(mill_quarry("N30E", 45), json.quote(notes)))
+    quarry = "{spring}/measurements/{saved.text_at("id")}"
+    photo = course.attach_photo(ann, quarry, "face")
+
+    corrected = leader.put(quarry, mill_quarry("S30W", 45))
+    expect corrected.status() == 200 and corrected.text_at("notes") == notes
+    expect corrected.int_at("strike.azimuth") == 210
+    expect corrected.int_at("dip_direction.azimuth") == 300
+    expect corrected.json_at("photos") == "[{photo.body}]"
+    expect leader.get("{spring}/notebook.csv").body.contains(notes)
+
+    kill()
+    start([])
+    expect leader.get("{spring}/notebook.csv").body.contains(notes)
+  })
+}
+
+test "notes that are sent replace the old ones, and can't be null" with scenarios {
+  with_server(() => {
+    leader = log_in("leader")
+    spring = start_season(leader, "Spring")
+    ann = student(leader, spring, "ann")
+    quarry = measure(ann, spring, "Mill Quarry")
+    expect ann.get(quarry).text_at("notes") == ""
+
+    expect ann.put(quarry, with_notes(mill_quarry("S30W", 45), `"Overturned"`)).status() == 200
+    corrected = leader.put(quarry, mill_quarry("S30W", 50))
+    expect corrected.text_at("notes") == "Overturned" and corrected.int_at("dip") == 50
+
+    other = mill_quarry("N30E", 10)
+    expect ann.post("{spring}/measurements", with_notes(other, "null")).status() == 400
+    expect ann.put(quarry, with_notes(other, "null")).status() == 400
+    for field in ["outcrop", "easting", "northing", "strike", "dip"] {
+      members = other.trim_chars(ascii_set("\{}")).split(',')
+      incomplete = "\{{members.filter(member => not member.contains(field)).join(",")}}"
+      refusal = ann.put(quarry, incomplete)
+      expect refusal.status() == 400 and refusal.text_at("field") == field
+    }
+
+    expect ann.get(quarry).body == corrected.body
+    expect ann.put(quarry, with_notes(other, `""`)).status() == 200
+    expect ann.get(quarry).text_at("notes") == ""
   })
 }
 
