@@ -145,6 +145,67 @@ test "notes that are sent replace the old ones, and can't be null" with scenario
   })
 }
 
+type Person = author | leader | classmate
+
+// What can happen to a measurement, short of its deletion.
+type Event = correct(by: Person, dip: Dip, notes: Notes?) | attach_photo | delete_photo | restart
+
+test "notes change only when a correction sends notes" (first: Notes, events: [Event; 6])
+    with scenarios {
+  set_time_limit(2m)
+  with_server(() => {
+    leader = log_in("leader")
+    spring = start_season(leader, "Spring")
+    (ann, bo) = (student(leader, spring, "ann"), student(leader, spring, "bo"))
+    saved = ann.post("{spring}/measurements", with_notes(mill_quarry("30", 45), json.quote(first)))
+    quarry = "{spring}/measurements/{saved.text_at("id")}"
+    var expected: Text = first
+    for event in events {
+      match event {
+        :correct(by, dip, notes) => {
+          person = match by {
+            :author => ann
+            :leader => leader
+            :classmate => bo
+          }
+
+          var body = mill_quarry("S30W", dip)
+          if notes is some(sent) { body = with_notes(body, json.quote(sent)) }
+          expect person.put(quarry, body).status() == if by == :classmate { 403 } else { 200 }
+          if by != :classmate and notes is some(sent) { expected = sent }
+        }
+        :attach_photo => {
+          expect course.attach_photo(ann, quarry, "face").status() == 201
+        }
+        :delete_photo => {
+          photo = course.attach_photo(ann, quarry, "blurred").text_at("id")
+          expect leader.delete("{quarry}/photos/{photo}").status() == 204
+        }
+        :restart => start([])
+      }
+
+      expect bo.get(quarry).text_at("notes") == expected
+    }
+  })
+}
+
+test "a correction without notes doesn't undo one that sends them at the same time" with scenarios {
+  with_server(() => {
+    leader = log_in("leader")
+    spring = start_season(leader, "Spring")
+    ann = student(leader, spring, "ann")
+    quarry = measure(ann, spring, "Mill Quarry")
+    statuses = simulate(
+      only: [],
+      () => tasks.all(
+        () => ann.put(quarry, with_notes(mill_quarry("N30E", 45), `"Overturned"`)).status(),
+        () => leader.put(quarry, mill_quarry("S30W", 45)).status(),
+      ),
+    )
+    expect statuses == (200, 200) and ann.get(quarry).text_at("notes") == "Overturned"
+  })
+}
+
 test "a removed student's work stays, and they can no longer reach it" with scenarios {
   with_server(() => {
     leader = log_in("leader")
