@@ -8,7 +8,6 @@
 - **Should apparent dips use the line's exact direction?** Here they use its trend, rounded to a tenth of a degree, so that two whole-metre points along any strike can give zero. On a line close to strike, that moves the answer by up to 0.3° for a dip of 80, 0.6° for 85 and 2.9° for 89, and a vertical bed can show 0 in place of 90.
 - **Can a leader step down, or a student become one?** Here neither. Changing `LEADER_EMAIL` adds a leader, and the earlier one keeps every season.
 - **Should removing a student end their invitation?** Here it doesn't. Whoever gets one at a mistyped address can still make an account, which opens no season.
-- **Should a correction that leaves out `notes` keep them?** Here it erases them, since a correction replaces the whole reading.
 - **Should one student's share be limited?** Here anyone in a season can fill its notebook, and the leader can only delete one measurement at a time. A person's photo quota counts all their seasons, including any that they've been removed from.
 
 ## What must always hold
@@ -19,6 +18,7 @@
 5. Only the leader and a season's students can see its notebook, and only the leader decides who those students are. Nothing that I'm sent about one season depends on another's notebook, except that my own photos count toward one quota.
 6. Nobody but me or the leader can change or delete what I recorded, and nobody can change the address and time that it shows.
 7. A measurement or a photo that the service has accepted isn't lost, and the leader's sheet has every measurement.
+8. My notes change only when a correction sends notes.
 
 ## Other rules
 - Strikes and dips are whole degrees: 0 to 359, and 0 to 90. An azimuth of 360 is refused. A level bed still needs a strike. A strike can't have a decimal point, even as in 30.0.
@@ -35,7 +35,8 @@
 - A student who is removed loses the notebook at once, and their measurements stay in it under their address. If they then repeat an earlier write with its `Idempotency-Key`, in any season, they get 409 and not the first reply.
 - Every leader can open and manage every season. A season can't be renamed, closed or deleted.
 - A `from` that isn't a page's `next` gets the first page.
-- Of two corrections to one measurement, the later replaces the earlier.
+- Of two corrections to one measurement, the later replaces the earlier, but keeps its notes if it sends none.
+- `notes` can't be null. A new measurement without `notes` has empty ones.
 - A photo is kept as it was sent, including any location in it. The sheet has each measurement's number of photos, and not the photos.
 - The sheet shows the notebook as it was when the download began.
 - The sheet puts a ' before a name or a note that a spreadsheet would run as a formula or turn into a date, a time or a number, such as =A1, MAR12 or 007. It knows only the English months. A line within a note that could run as a formula gets one too, as in "'- shale".

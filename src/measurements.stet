@@ -1,6 +1,7 @@
 // The routes for the measurements in a season's notebook.
 import json { Json }
 import server/http { Created, Reply, Request, Response, SignedIn }
+import server/saved_state { Tx }
 import server/verbs { Verbs }
 import ./access
 import ./bearings { BearingView, SentBearing }
@@ -18,22 +19,24 @@ pub fn add_routes(edit router: http.Router<Text>) {
   router.write("DELETE /seasons/:season/measurements/:id", delete)
 }
 
-data SentReading is Json {
+data SentReading {
   outcrop: Name,
   easting: Coordinate,
   northing: Coordinate,
   strike: SentBearing,
   dip: Dip,
-  notes: Notes = "",
+  notes: Notes?,
 }
 
-fn SentReading.reading(self) -> Reading {
+SentReading is Json { null_is_none = false }
+
+fn SentReading.reading(self, current_notes: Notes) -> Reading {
   Reading {
     outcrop: @outcrop,
     place: Point { easting: @easting, northing: @northing },
     strike: @strike.bearing,
     dip: @dip,
-    notes: @notes,
+    notes: @notes else current_notes,
   }
 }
 
@@ -82,7 +85,7 @@ fn record(caller: SignedIn<Text>, request: Request, season: Str, sent: SentReadi
       author_id: tx.user_id,
       author_email: author.name,
       recorded_at: tx.now,
-      reading: sent.reading(),
+      reading: sent.reading(current_notes: ""),
     }
 
     id = tx.new_id()
@@ -137,11 +140,28 @@ fn correct(
   sent: SentReading,
 ) -> Response {
   database.write(request, caller, (state, tx) => {
-    var measurement = access.measurement_to_change(state, tx, season, id)
-    measurement.reading = sent.reading()
-    state.measurements.put((season, id), measurement)
-    http.json_of(200, view(id, measurement))
+    http.json_of(200, view(id, save_correction(edit state, tx, season, id, sent)))
   })
+}
+
+fn save_correction(
+  edit state: State,
+  tx: Tx,
+  season: Str,
+  id: Str,
+  sent: SentReading,
+) -> Measurement {
+  spec had = (old state).measurements.row((season, id))?.reading.notes
+  claim if succeeds and sent.notes is none { some(result.reading.notes) == had }
+  claim if succeeds and sent.notes is some(notes) { result.reading.notes == notes }
+  claim if succeeds {
+    identical(state.measurements.row((season, id)), some(result))
+  }
+
+  var measurement = access.measurement_to_change(state, tx, season, id)
+  measurement.reading = sent.reading(current_notes: measurement.reading.notes)
+  state.measurements.put((season, id), measurement)
+  measurement
 }
 
 fn delete(caller: SignedIn<Text>, request: Request, season: Str, id: Str) -> Response {
