@@ -5,15 +5,16 @@ import server/scenarios {
 }
 import ./main
 
-pub fn with_server(scene: fn()) {
-  settings: List<Text> = [
+pub fn settings() -> List<Text> {
+  [
     "LEADER_EMAIL=leader@example.com",
     "LEADER_PASSWORD=leader password",
     "MAIL_FROM=notebook@example.com",
     "SMTP={scenarios.mail_relay_address("smtp")}",
   ]
-  scenarios.run(main.main, settings: settings, scene)
 }
+
+pub fn with_server(scene: fn()) { scenarios.run(main.main, settings: settings(), scene) }
 
 pub fn try_log_in(name: Str, password: Str) -> Reply {
   login = json.object().put("name", "{name}@example.com").put("password", password)

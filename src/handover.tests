@@ -1,8 +1,13 @@
 import csv
+import settings
+import server/members
+import server/saved_state
 import server/scenarios { TestClient, as_user, checkpoint, consistently, start }
 import ./course {
   attach_photo, mailed_code, measure, set_password, start_season, student, try_log_in, with_server,
 }
+import ./main
+import ./state { database, leader_role }
 
 // The library refuses "new password", as too common.
 fn password_of(name: Str) -> Text {
@@ -93,5 +98,130 @@ fn read_all(person: TestClient, paths: [Text]) -> List<List<u8>> {
     reply = person.get(path)
     expect reply.status() == 200
     reply.bytes()
+  })
+}
+
+table Person | can_lead: Bool {
+  leader     | true
+  new        | true
+  third      | true
+  ann        | false  // a student
+  bo         | false  // only invited
+}
+
+type Spelling = plain | capitals | padded
+
+// The settings of one start.
+data Start { named: Person?, spelling: Spelling, has_password: Bool }
+
+fn Start.run(self) {
+  person = @named else return start(["LEADER_EMAIL="])
+  address = match @spelling {
+    :plain => "{person.name}@example.com"
+    :capitals => "{person.name}@example.com".upper_ascii()
+    :padded => " {person.name}@example.com "
+  }
+
+  password = if @has_password { password_of(person.name) } else { "" }
+  start(["LEADER_EMAIL={address}", "LEADER_PASSWORD={password}"])
+}
+
+// The real program, on data to which an earlier release may have added a second leader.
+fn main_on_old_data() -> u8 {
+  if settings.has("SECOND_EMAIL") {
+    add_second_leader() catch _ { return 1 }
+  }
+
+  main.main()
+}
+
+fn add_second_leader() {
+  options = saved_state.Options { members: members.Options { names: :emails } }
+  with saved_state.Store = database.open(options) {
+    members.add_admin_from_env("SECOND_EMAIL", "SECOND_PASSWORD", database, role: leader_role)
+    database.close()
+  }
+}
+
+test "after any restarts, only the last leader who was named has access" (
+  had_two: Bool,
+  starts: [Start; 4],
+) with scenarios {
+  set_time_limit(2m)
+  scenarios.run(main_on_old_data, settings: course.settings(), () => {
+    first = log_in("leader")
+    spring = start_season(first, "Spring")
+    sheet = "{spring}/notebook.csv"
+    ann = student(first, spring, "ann")
+    _ = course.enrol(first, spring, "bo")
+
+    // Who has ever led, who does now, and the tokens that should and shouldn't work.
+    var known: List<Person> = [:leader], leaders: List<Person> = [:leader]
+    var live: List<(Person, TestClient)> = [(:leader, first)], ended = List<TestClient>()
+    if had_two {
+      start([
+        "LEADER_EMAIL=",
+        "SECOND_EMAIL=new@example.com",
+        "SECOND_PASSWORD={password_of("new")}",
+      ])
+      start(["SECOND_EMAIL="])
+      known.push(:new)
+      leaders.push(:new)
+      live.push((:new, log_in("new")))
+    }
+
+    for each_start in starts {
+      each_start.run()
+      can_make_account = each_start.has_password and each_start.spelling != :padded
+      if each_start.named is some(named)
+          and named.can_lead
+          and (known.has(named) or can_make_account) {
+        known.push_unique(named)
+        leaders = [named]
+        for (person, client) in live {
+          if person != named { ended.push(client) }
+        }
+
+        live.retain(((person, _)) => person == named)
+      }
+
+      for person in Person.all.filter(person => person.can_lead) {
+        if leaders.has(person) {
+          live.push((person, log_in(person.name)))
+        } else {
+          expect login_status(person.name) == if known.has(person) { 403 } else { 401 }
+        }
+      }
+
+      for (_, client) in live { expect client.get(sheet).status() == 200 }
+      for client in ended { expect client.get(sheet).status() == 401 }
+      expect ann.get("{spring}/measurements").status() == 200 and ann.get(sheet).status() == 403
+      expect login_status("bo") == 401
+    }
+  })
+}
+
+test "whatever fails during a handover, the course has exactly one leader" with scenarios {
+  set_time_limit(5m)
+  with_server(() => {
+    spring = start_season(log_in("leader"), "Spring")
+    name_leader("new")
+    next = each("third", "leader")
+    simulate(() => name_leader(next))
+
+    // With nobody named, this start can't finish a handover that was left half done.
+    start(["LEADER_EMAIL="])
+    leaders = ["new", next].filter(name => login_status(name) == 200)
+    expect leaders.size == 1 and log_in(leaders[0]).get("{spring}/notebook.csv").status() == 200
+  })
+}
+
+test "a restart that changes no leader needs no room on the disk" with scenarios {
+  with_server(() => {
+    name_leader("new")
+    new = log_in("new")
+    scenarios.set_disk_fault(:full)
+    start([])
+    expect new.get("/seasons").status() == 200
   })
 }
