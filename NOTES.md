@@ -6,7 +6,6 @@
 - **Is there one notebook, or one for each season?** Here each season has its own, which only its students and the leader can open.
 - **Who may correct a measurement?** Here it's the student who recorded it, or the leader. The same goes for its photos.
 - **Should apparent dips use the line's exact direction?** Here they use its trend, rounded to a tenth of a degree, so that two whole-metre points along any strike can give zero. On a line close to strike, that moves the answer by up to 0.3° for a dip of 80, 0.6° for 85 and 2.9° for 89, and a vertical bed can show 0 in place of 90.
-- **Can a leader step down, or a student become one?** Here neither. Changing `LEADER_EMAIL` adds a leader, and the earlier one keeps every season.
 - **Should removing a student end their invitation?** Here it doesn't. Whoever gets one at a mistyped address can still make an account, which opens no season.
 - **Should one student's share be limited?** Here anyone in a season can fill its notebook, and the leader can only delete one measurement at a time. A person's photo quota counts all their seasons, including any that they've been removed from.
 
@@ -19,6 +18,9 @@
 6. Nobody but me or the leader can change or delete what I recorded, and nobody can change the address and time that it shows.
 7. A measurement or a photo that the service has accepted isn't lost, and the leader's sheet has every measurement.
 8. My notes change only when a correction sends notes.
+9. Once the course is handed over, the former leader can't read or change anything in it.
+10. A handover loses nothing, and never leaves the course without a leader.
+11. No request can make, shut out or bring back a leader.
 
 ## Other rules
 - Strikes and dips are whole degrees: 0 to 359, and 0 to 90. An azimuth of 360 is refused. A level bed still needs a strike. A strike can't have a decimal point, even as in 30.0.
@@ -33,7 +35,11 @@
 - An invitation lasts a week, and a reset code an hour. Each works once, and using it ends that person's sessions. Nobody is sent another by `/forgot` while they have an unused one that is under ten minutes old.
 - `/forgot` sends someone who hasn't chosen a password a new invitation, for another week. Once theirs has expired it sends nothing, and the leader has to enrol them again.
 - A student who is removed loses the notebook at once, and their measurements stay in it under their address. If they then repeat an earlier write with its `Idempotency-Key`, in any season, they get 409 and not the first reply.
-- Every leader can open and manage every season. A season can't be renamed, closed or deleted.
+- `LEADER_EMAIL` is matched as a login is, so case and the spaces around it don't count. A new leader's account can't be made if the address has such spaces.
+- Data that already has two leaders keeps both until `LEADER_EMAIL` names one of them, or a new one.
+- A former leader's right password gets 403, and `/forgot` mails them nothing. Enrolling them gets 201 and lists them as a student, but they stay shut out.
+- A leader who is brought back doesn't get back their old tokens or mailed codes.
+- The leader can open and manage every season. A season can't be renamed, closed or deleted.
 - A `from` that isn't a page's `next` gets the first page.
 - Of two corrections to one measurement, the later replaces the earlier, but keeps its notes if it sends none.
 - `notes` can't be null. A new measurement without `notes` has empty ones.

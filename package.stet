@@ -9,3 +9,9 @@ limits src/main.stet
   may connect to $SMTP
   // The rules in src/state.stet are proved for every change.
   nobody may use saved_state.Tx.skip_proof
+  // Only a start of the server can change who leads the course.
+  only src/main may use src/handover.stet
+  only src/handover may use members.add_admin_from_env_with, members.disable, members.enable
+  only src/handover may use members.allowed_by_app
+  nobody may use members.add_admin_from_env, members.set_role
+  nobody may use members.remove_account, members.delete_account

@@ -13,6 +13,7 @@ import server/saved_state
 import ./account_mail
 import ./accounts
 import ./bearings
+import ./handover
 import ./measurements
 import ./photos
 import ./privacy
@@ -33,6 +34,9 @@ fn add_routes(edit router: http.Router<Text>, mail_sender: Str) {
   // work on a large machine.
   claim before http.Router.with(_, options, _) { options.memory is none }
 
+  // package.stet leaves no other way for a request to make, shut out or bring back a leader.
+  claim never uses handover.appoint_leader
+
   accounts.add_routes(edit router)
   bearings.add_routes(edit router)
   seasons.add_routes(edit router)
@@ -49,6 +53,8 @@ fn sign_in(request: http.SignInRequest) -> auth.SignIn<Text> {
 }
 
 fn main() {
+  claim before http.serve { handover.appoint_leader returned _ }
+
   system.private_file_modes()  // so that this machine's other users can't read what it saves
   host = settings.host("HOST") else "127.0.0.1"
   port = settings.port("PORT") else 8080
@@ -69,7 +75,7 @@ fn main() {
   }
 
   with saved_state.Store = database.open(store_options) {
-    members.add_admin_from_env("LEADER_EMAIL", "LEADER_PASSWORD", database, role: leader_role)
+    handover.appoint_leader()
     cores.each(config.core_count(port), _ => {
       with mail.Transport = account_mail.relay() {
         http.serve(
