@@ -27,3 +27,37 @@ test "every azimuth converts to a quadrant bearing and back, with its dip direct
     }
   })
 }
+
+test "a strike may have a point and zeros, but no other fraction" with scenarios {
+  with_server(() => {
+    leader = log_in("leader")
+    path = "{course.start_season(leader, "Spring")}/measurements"
+    for strike in ["30.0", `"30.00"`, `"N30.0E"`] {
+      body = `{"outcrop":"Mill Quarry","easting":412500,"northing":5631230,"dip":45.0,"strike":`
+      saved = leader.post(path, "{body}{strike}}")
+      expect saved.status() == 201
+      expect saved.json_at("strike") == `{"azimuth":30,"quadrant":"N30E"}`
+
+      corrected = leader.put("{path}/{saved.text_at("id")}", "{body}{strike}}")
+      expect corrected.body == saved.body
+    }
+
+    converted = leader.get("/convert?strike=210.0")
+    expect converted.json_at("strike") == `{"azimuth":210,"quadrant":"S30W"}`
+    expect converted.int_at("dip_direction.azimuth") == 300
+
+    // The last is too close to 30 for a float to tell them apart.
+    for strike in [
+      "30.5",
+      `"30.01"`,
+      `"30."`,
+      `".0"`,
+      "360.0",
+      `"N91.0E"`,
+      "30.00000000000000001",
+    ] {
+      expect leader.post(path, course.reading("Mill Quarry", 0, 0, strike, 45)).status() == 400
+      expect leader.get("/convert?strike={strike.trim_chars("\"")}").status() == 400
+    }
+  })
+}
