@@ -49,6 +49,12 @@ test "what isn't a bearing is refused" {
     "360",
     "-1",
     "30.5",
+    "30 .0",
+    "30. 0",
+    "30.0.0",
+    "30°.0",
+    "N.0E",
+    "-0.0",
     "99999999999999999999",
     "°30°",
     "N30É",
@@ -74,6 +80,37 @@ test "spaces between a bearing's parts, a degree sign and lower case don't chang
     for text in [quadrant, quadrant.lower_ascii(), "{azimuth}{sign}"] {
       expect azimuth_of("{outer}{text}{outer}") == azimuth
     }
+  }
+}
+
+// Each way to write this azimuth with `fraction` after its degrees.
+fn spellings(azimuth: Azimuth, fraction: Str) -> List<Text> {
+  Quadrant { from, angle, toward } = to_quadrant(azimuth)
+  (pole, side) = (Char(from.letter), Char(toward.letter))
+  [
+    "{azimuth}{fraction}",
+    " {azimuth.zero_pad(3)}{fraction} ° ",
+    "{pole}{angle}{fraction}{side}",
+    "{pole} {angle}{fraction}° {side}".lower_ascii(),
+  ]
+}
+
+test "a point and any number of zeros don't change a bearing" {
+  zeros = "0".repeat(each(1, 2, 3, 40))
+  for azimuth in 0..360 {
+    for text in spellings(azimuth, ".{zeros}") { expect azimuth_of(text) == azimuth }
+  }
+}
+
+type Digit = Int where 0 <= it <= 9
+
+test "a bearing with a fraction is read only if that's all zeros" (
+  azimuth: Azimuth,
+  digits: List<Digit>,
+) {
+  is_whole = not digits.is_empty() and digits.all(digit => digit == 0)
+  for text in spellings(azimuth, ".{digits.map(digit => "{digit}").join("")}") {
+    expect azimuth_of(text) == if is_whole { some(Int(azimuth)) } else { none }
   }
 }
 
