@@ -23,7 +23,7 @@
 11. No request can make, shut out or bring back a leader.
 
 ## Other rules
-- Strikes and dips are whole degrees: 0 to 359, and 0 to 90. An azimuth of 360 is refused. A level bed still needs a strike. A strike can't have a decimal point, even as in 30.0.
+- Strikes and dips are whole degrees: 0 to 359, and 0 to 90. An azimuth of 360 is refused. A level bed still needs a strike. In either notation, a bearing's degrees may be followed by a point and one or more zeros, as in 30.0 or N30.00E. Any other fraction is refused, and replies give whole degrees.
 - A quadrant strike gives a direction, as the right-hand rule needs. So N30E dips to the south-east, and S30W to the north-west.
 - A bearing may be written in lower case, or with spaces and a degree sign, as in "n 30° e".
 - The cardinal points are stored as N0E, N90E, S0E and N90W, however they were written.

@@ -52,8 +52,12 @@ fn parse_quadrant(text: Str) -> Quadrant? {
   Quadrant { from, angle: try QuadrantAngle.of(angle), toward }
 }
 
-// Reads 30, and also 030, 30° or 30 °.
-fn parse_degrees(text: Str) -> Int? { Int.of(try text.trim().trim_suffix("°").trim_end().to_u64()) }
+// Reads 30, and also 030, 30.0, 30° or 30 °.
+fn parse_degrees(text: Str) -> Int? {
+  (whole, fraction) = text.trim().trim_suffix("°").trim_end().cut('.')
+  if fraction is some(digits) and digits.to_u64() != some(0) { return none }
+  Int.of(try whole.to_u64())
+}
 
 // A direction in both notations.
 pub type Bearing { pub readonly azimuth: Azimuth, pub readonly quadrant: Quadrant }
