@@ -22,18 +22,15 @@ ROCK = "\N{ROCK}"  # four bytes, the most that a character can take
 OUTCROP = "Q<&\x01" + ROCK * 196
 NOTES = ROCK * 4_000
 LEADER = {"name": "leader@example.com", "password": "granite and gneiss"}
+NEW_LEADER = {"name": "new@example.com", "password": "basalt and gabbro"}
 
 
 @contextlib.contextmanager
-def server():
+def server(leader):
     """Runs the server, and then kills it, so that only what's on the disk survives."""
-    settings = {
-        "LEADER_EMAIL": LEADER["name"],
-        "LEADER_PASSWORD": LEADER["password"],
-        "MAIL_FROM": "notebook@example.com",
-        "SMTP": "log",
-        "STET_MEMORY": MEMORY,
-    }
+    settings = {"MAIL_FROM": "notebook@example.com", "SMTP": "log", "STET_MEMORY": MEMORY}
+    if leader:
+        settings |= {"LEADER_EMAIL": leader["name"], "LEADER_PASSWORD": leader["password"]}
     with open("server.log", "a") as log:
         process = subprocess.Popen(
             [os.environ["PROGRAM"]], env=os.environ | settings, stdout=subprocess.PIPE, stderr=log
@@ -120,6 +117,16 @@ def check_sheet(token, season, last_id):
         assert (row["outcrop"], row["notes"]) == (OUTCROP, NOTES)
 
 
+def correct_without_notes(client, measurement):
+    """The strike has nearly as many zeros as a request can hold."""
+    before = json.loads(client.get(measurement))
+    fields = {name: before[name] for name in ("outcrop", "easting", "northing", "dip")}
+    strike = f"{before['strike']['azimuth']}.{'0' * 60_000}"
+    body = json.dumps(fields | {"strike": strike})
+    after = client.call("PUT", measurement, 200, body, {"content-type": "application/json"})
+    assert json.loads(after) == before
+
+
 def list_ids(client, season):
     ids, cursor = [], ""
     while cursor is not None:
@@ -131,7 +138,7 @@ def list_ids(client, season):
 
 def main():
     photo = b"\xff\xd8\xff\xe0" + os.urandom(MAX_PHOTO_BYTES - 4)
-    with server():
+    with server(LEADER):
         token = Client().post("/login", LEADER, 200)["token"]
         season = "/seasons/" + Client(token).post("/seasons", {"name": "Spring"})["id"]
         fill(token, season)
@@ -144,7 +151,13 @@ def main():
         photo_id = json.loads(client.call("POST", photos, 201, photo))["id"]
         client.call("POST", photos, 413, headers={"content-length": MAX_PHOTO_BYTES + 1})
 
-    with server():
+    with server(NEW_LEADER):
+        former, token = token, Client().post("/login", NEW_LEADER, 200)["token"]
+        Client(former).call("GET", f"{season}/notebook.csv", 401)
+        correct_without_notes(Client(token), f"{season}/measurements/{ids[0]}")
+
+    with server(leader=None):
+        Client(former).call("GET", f"{season}/notebook.csv", 401)
         client = Client(token)
         assert client.get(f"{photos}/{photo_id}") == photo
         check_section(client, season)
