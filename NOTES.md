@@ -1,13 +1,7 @@
 # Notes
 
 ## Open questions about the spec
-- **What is a map point?** Here it's an easting and a northing in whole metres, on the one grid that a season maps on, such as a UTM zone. Strikes are taken as measured from that grid's north, and nothing corrects for declination. Latitude and longitude aren't accepted.
-- **How near is "nearby"?** Here it's within 100 m of the section line, unless the request gives another distance.
-- **Is there one notebook, or one for each season?** Here each season has its own, which only its students and the leader can open.
-- **Who may correct a measurement?** Here it's the student who recorded it, or the leader. The same goes for its photos.
-- **Should apparent dips use the line's exact direction?** Here they use its trend, rounded to a tenth of a degree, so that two whole-metre points along any strike can give zero. On a line close to strike, that moves the answer by up to 0.3° for a dip of 80, 0.6° for 85 and 2.9° for 89, and a vertical bed can show 0 in place of 90.
-- **Should removing a student end their invitation?** Here it doesn't. Whoever gets one at a mistyped address can still make an account, which opens no season.
-- **Should one student's share be limited?** Here anyone in a season can fill its notebook, and the leader can only delete one measurement at a time. A person's photo quota counts all their seasons, including any that they've been removed from.
+None.
 
 ## What must always hold
 1. A bearing that I convert from an azimuth to quadrant notation and back is the same azimuth, and the two notations that are stored for my strike agree.
@@ -23,28 +17,33 @@
 11. No request can make, shut out or bring back a leader.
 
 ## Other rules
+- Each season has its own notebook.
+- A map point is an easting and a northing in whole metres, on the one grid that a season maps on, such as a UTM zone. Strikes are taken as measured from that grid's north, and nothing corrects for declination. Latitude and longitude aren't accepted.
 - Strikes and dips are whole degrees: 0 to 359, and 0 to 90. An azimuth of 360 is refused. A level bed still needs a strike. In either notation, a bearing's degrees may be followed by a point and one or more zeros, as in 30.0 or N30.00E. Any other fraction is refused, and replies give whole degrees.
 - A quadrant strike gives a direction, as the right-hand rule needs. So N30E dips to the south-east, and S30W to the north-west.
 - A bearing may be written in lower case, or with spaces and a degree sign, as in "n 30° e".
 - The cardinal points are stored as N0E, N90E, S0E and N90W, however they were written.
-- A section's trend is rounded to a tenth of a degree, and its apparent dips are worked out from that trend and rounded likewise.
+- A section's trend is rounded to a tenth of a degree, and its apparent dips are worked out from that trend and rounded likewise. So two whole-metre points along any strike can give zero. On a line close to strike, the rounding moves the answer by up to 0.3° for a dip of 80, 0.6° for 85 and 2.9° for 89, and a vertical bed can show 0 in place of 90. A compass's own error is larger.
 - A vertical bed has an apparent dip of 90, except on a section along its strike, where it's 0.
-- Nearness is measured to the line between the two points, so a bed just past either end counts. Its `along` is then negative, or more than the length.
+- A bed is nearby if it's within 100 m of the section line, unless the request gives another distance. Nearness is measured to the line between the two points, so a bed just past either end counts. Its `along` is then negative, or more than the length.
 - A section takes no account of height, and isn't saved.
 - Enrolling someone who already has a password sends no mail. Enrolling someone who hasn't chosen one sends a new invitation, and ends the old one.
 - An invitation lasts a week, and a reset code an hour. Each works once, and using it ends that person's sessions. Nobody is sent another by `/forgot` while they have an unused one that is under ten minutes old.
 - `/forgot` sends someone who hasn't chosen a password a new invitation, for another week. Once theirs has expired it sends nothing, and the leader has to enrol them again.
 - A student who is removed loses the notebook at once, and their measurements stay in it under their address. If they then repeat an earlier write with its `Idempotency-Key`, in any season, they get 409 and not the first reply.
+- Removing a student leaves their invitation. Whoever gets one at a mistyped address can still make an account, which opens no season.
 - `LEADER_EMAIL` is matched as a login is, so case and the spaces around it don't count. A new leader's account can't be made if the address has such spaces.
 - Data that already has two leaders keeps both until `LEADER_EMAIL` names one of them, or a new one.
 - A former leader's right password gets 403, and `/forgot` mails them nothing. Enrolling them gets 201 and lists them as a student, but they stay shut out.
 - A leader who is brought back doesn't get back their old tokens or mailed codes.
 - The leader can open and manage every season. A season can't be renamed, closed or deleted.
 - A `from` that isn't a page's `next` gets the first page.
+- A measurement is corrected by its author or the leader. The same goes for its photos.
 - Of two corrections to one measurement, the later replaces the earlier, but keeps its notes if it sends none.
 - `notes` can't be null. A new measurement without `notes` has empty ones.
 - A photo is kept as it was sent, including any location in it. The sheet has each measurement's number of photos, and not the photos.
 - The sheet shows the notebook as it was when the download began.
 - The sheet puts a ' before a name or a note that a spreadsheet would run as a formula or turn into a date, a time or a number, such as =A1, MAR12 or 007. It knows only the English months. A line within a note that could run as a formula gets one too, as in "'- shale".
 - A name has at most 200 characters, and notes 4,000. A coordinate is within 100,000 km of the grid's origin.
-- A notebook holds 20,000 measurements, and a measurement 20 photos of up to 32 MiB. Each person can store 16 GiB of photos.
+- A notebook holds 20,000 measurements, and a measurement 20 photos of up to 32 MiB. A student's share of a notebook isn't limited, so anyone in a season can fill it.
+- Each person can store 16 GiB of photos. That one quota counts all their seasons, including any that they've been removed from.

@@ -30,6 +30,8 @@ test "photos have the same permissions as their measurement, and must be picture
     expect attach_photo(bo, quarry, "lunch").status() == 403 and bo.delete(photo).status() == 403
     expect attach_photo(cy, quarry, "lunch").status() == 404 and cy.get(photo).status() == 404
     expect ann.post("{quarry}/photos", "<script>alert(1)</script>", :text).status() == 415
+    heic = concat([[0, 0, 0, 24], "ftypheic", [0, 0, 0, 0], "mif1heic"])
+    expect ann.call_with_bytes("POST", "{quarry}/photos", heic).status() == 415
     expect ann.get(quarry).int_at("photos.size") == 1
   })
 }
