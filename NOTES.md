@@ -7,7 +7,7 @@ None.
 1. A bearing that I convert from an azimuth to quadrant notation and back is the same azimuth, and the two notations that are stored for my strike agree.
 2. A bed's dip direction is its strike plus 90 degrees, modulo 360.
 3. An apparent dip is never more than the true dip. It equals the true dip on a section that's perpendicular to strike, and it's zero on one that runs along strike.
-4. A section shows every bed that's near its line, and no other.
+4. A section shows every bed that's near its line, and no other. In a section by outcrop, an outcrop that has a mean is one bed, at the outcrop's place.
 5. Only the leader and a season's students can see its notebook, and only the leader decides who those students are. Nothing that I'm sent about one season depends on another's notebook, except that my own photos count toward one quota.
 6. Nobody but me or the leader can change or delete what I recorded, and nobody can change the address and time that it shows.
 7. A measurement or a photo that the service has accepted isn't lost, and the leader's sheet has every measurement.
@@ -15,6 +15,9 @@ None.
 9. Once the course is handed over, the former leader can't read or change anything in it.
 10. A handover loses nothing, and never leaves the course without a leader.
 11. No request can make, shut out or bring back a leader.
+12. Every measurement is in exactly one outcrop. Where that has a mean, my reading is either counted in it or listed as a stray, never both.
+13. The order in which readings were recorded never changes a mean.
+14. Rules 1 to 3 hold for a mean too.
 
 ## Other rules
 - Each season has its own notebook.
@@ -27,6 +30,15 @@ None.
 - A vertical bed has an apparent dip of 90, except on a section along its strike, where it's 0.
 - A bed is nearby if it's within 100 m of the section line, unless the request gives another distance. Nearness is measured to the line between the two points, so a bed just past either end counts. Its `along` is then negative, or more than the length.
 - A section takes no account of height, and isn't saved.
+- Outcrops' names are matched ignoring case in any alphabet, any kind of space around them, and whether an accented letter was typed as one character or two. Accents and the spaces inside a name count. An outcrop shows its oldest measurement's name just as it was typed.
+- A corrected measurement keeps its age, so it keeps its turn in every list.
+- An outcrop's place is the average of all its measurements' places, including the strays'. Halves round up, so -0.5 becomes 0.
+- Two readings agree if the angle between their planes, rounded to a tenth of a degree, is at most 15. Of the readings that agree with the most others, the central one has the lowest azimuth of strike, and then the lowest dip.
+- A mean is the plane whose pole is the sum of the counted readings' unit poles, each on the same side as the central reading's. Its strike and dip are whole degrees, and halves round up, so a strike of 359.5 becomes 0. Anything within a billionth of a degree of a half is taken for one.
+- A mean that rounds to level takes the central reading's strike. One that rounds to vertical takes whichever of its two strikes is nearer that.
+- Every reading counts once, whoever recorded it. A lone reading is its outcrop's mean.
+- In a section by outcrop, a mean's apparent dip comes from its rounded strike and dip. A disputed reading keeps its own name and place. Beds that are equally far along the line are oldest first, a mean going by its outcrop's oldest measurement.
+- `by` has to be exactly `outcrop`. An empty one gets 400.
 - Enrolling someone who already has a password sends no mail. Enrolling someone who hasn't chosen one sends a new invitation, and ends the old one.
 - An invitation lasts a week, and a reset code an hour. Each works once, and using it ends that person's sessions. Nobody is sent another by `/forgot` while they have an unused one that is under ten minutes old.
 - `/forgot` sends someone who hasn't chosen a password a new invitation, for another week. Once theirs has expired it sends nothing, and the leader has to enrol them again.
@@ -43,7 +55,7 @@ None.
 - `notes` can't be null. A new measurement without `notes` has empty ones.
 - A photo is kept as it was sent, including any location in it. The sheet has each measurement's number of photos, and not the photos.
 - The sheet shows the notebook as it was when the download began.
-- The sheet puts a ' before a name or a note that a spreadsheet would run as a formula or turn into a date, a time or a number, such as =A1, MAR12 or 007. It knows only the English months. A line within a note that could run as a formula gets one too, as in "'- shale".
+- Both sheets put a ' before a name or a note that a spreadsheet would run as a formula or turn into a date, a time or a number, such as =A1, MAR12 or 007. They know only the English months. A line within a note that could run as a formula gets one too, as in "'- shale".
 - A name has at most 200 characters, and notes 4,000. A coordinate is within 100,000 km of the grid's origin.
 - A notebook holds 20,000 measurements, and a measurement 20 photos of up to 32 MiB. A student's share of a notebook isn't limited, so anyone in a season can fill it.
 - Each person can store 16 GiB of photos. That one quota counts all their seasons, including any that they've been removed from.
