@@ -2,7 +2,7 @@
 // They list the routes by hand. server/two_worlds would find them, but it tries every three words
 // of a scene on each route that has three inputs, which is more than a test run can hold.
 import server/scenarios { Reply, TestClient, anonymous }
-import ./course { attach_photo, log_in, measure, start_season, student, with_server }
+import ./course { attach_photo, id_of, log_in, measure, start_season, student, with_server }
 
 // The ids of a season, one of its measurements and one of that measurement's photos.
 data Ids { season: Text, measurement: Text, photo: Text }
@@ -15,10 +15,8 @@ fn fill_season(leader: TestClient, name: Str) -> Ids {
   first = measure(leader, season, "Quarry of {name}")
   _ = measure(leader, season, "Crag of {name}")
   photo = attach_photo(leader, first, "Photo of {name}").text_at("id")
-  Ids { season: last_part(season), measurement: last_part(first), photo }
+  Ids { season: id_of(season), measurement: id_of(first), photo }
 }
-
-fn last_part(path: Str) -> Text { path.cut_last('/').1 else panic("a path has a slash") }
 
 // The status, the body, and every header but the date.
 fn seen(reply: Reply) -> Text {
@@ -40,6 +38,7 @@ fn ask_everything(person: TestClient, ids: Ids, adds: Bool) -> List<Text> {
     "{season}/measurements",
     "{season}/measurements?limit=1",
     "{season}/measurements?limit=2",
+    "{season}/outcrops",
     "{season}/section?start=0,0&end=9,9",
     "{season}/section?start=0,0&end=0,0",
     "{season}/section.svg?start=0,0&end=9,9",

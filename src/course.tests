@@ -83,6 +83,8 @@ pub fn measure(
   "{season}/measurements/{saved.text_at("id")}"
 }
 
+pub fn id_of(path: Str) -> Text { path.cut_last('/').1 else panic("a path has a slash") }
+
 // Bytes that begin as a JPEG does.
 pub fn jpeg(contents: Str) -> List<u8> {
   var bytes: List<u8> = [0xff, 0xd8, 0xff, 0xe0]

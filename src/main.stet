@@ -15,6 +15,7 @@ import ./accounts
 import ./bearings
 import ./handover
 import ./measurements
+import ./outcrops
 import ./photos
 import ./privacy
 import ./sections
@@ -42,6 +43,7 @@ fn add_routes(edit router: http.Router<Text>, mail_sender: Str) {
   seasons.add_routes(edit router)
   measurements.add_routes(edit router)
   photos.add_routes(edit router)
+  outcrops.add_routes(edit router)
   sections.add_routes(edit router)
   sheet.add_routes(edit router)
   router.background(() => account_mail.send_codes(mail_sender))

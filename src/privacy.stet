@@ -3,6 +3,7 @@ import error
 import server/http { SignedIn }
 import ./access
 import ./measurements { WantedPage }
+import ./outcrops
 import ./seasons
 import ./sections { WantedSection }
 import ./sheet
@@ -14,6 +15,7 @@ pub table Read | route: Str {
   page         | "GET /seasons/:season/measurements"
   measurement  | "GET /seasons/:season/measurements/:id"
   photo        | "GET /seasons/:season/measurements/:id/photos/:photo_id"
+  outcrops     | "GET /seasons/:season/outcrops"
   section      | "GET /seasons/:season/section"
   picture      | "GET /seasons/:season/section.svg"
   sheet        | "GET /seasons/:season/notebook.csv"
@@ -29,6 +31,7 @@ fn try_to_read(read: Read, caller: SignedIn<Text>, state: State, inputs: Inputs)
     :students => { _ = seasons.students_for(caller, state, season) }
     :page => { _ = measurements.page_for(caller, state, season, page) }
     :measurement | :photo => { _ = access.measurement_to_read(state, caller, season, id) }
+    :outcrops => { _ = outcrops.list_for(caller, state, season) }
     :section => { _ = sections.view_for(caller, state, season, section) }
     :picture => { _ = sections.cut_for(caller, state, season, section) }
     // A row that was sent ahead of the refusal would turn it into a 403, and break the claim below.
