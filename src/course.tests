@@ -85,6 +85,32 @@ pub fn measure(
 
 pub fn id_of(path: Str) -> Text { path.cut_last('/').1 else panic("a path has a slash") }
 
+// Ann and Bo measure Mill Quarry five times, and these are the paths of their measurements. Bo gets
+// the fourth strike backward, and Ann's last reading is of something else.
+pub fn measure_mill_quarry(ann: TestClient, bo: TestClient, season: Str) -> List<Text> {
+  [
+    (ann, reading("Mill Quarry", 412_500, 5_631_230, "28", 44)),
+    (bo, reading(" mill quarry", 412_503, 5_631_232, "30", 45)),
+    (ann, reading("Mill Quarry", 412_498, 5_631_229, "32", 46)),
+    (bo, reading("Mill Quarry", 412_501, 5_631_231, `"S30W"`, 45)),
+    (ann, reading("Mill Quarry", 412_500, 5_631_228, "100", 45)),
+  ].map(((person, body)) => {
+    "{season}/measurements/{person.post("{season}/measurements", body).text_at("id")}"
+  })
+}
+
+pub fn correct_mill_quarry(bo: TestClient, quarry: [Text]) {
+  expect bo.put(quarry[3], reading("Mill Quarry", 412_501, 5_631_231, `"N30E"`, 45)).status() == 200
+}
+
+// Records the two limbs of a fold under one name, and returns the measurements' paths.
+pub fn measure_hinge(person: TestClient, season: Str) -> List<Text> {
+  [
+    measure(person, season, "Hinge", 412_600, 5_631_200, strike: 30, dip: 45),
+    measure(person, season, "Hinge", 412_610, 5_631_200, strike: 210, dip: 45),
+  ]
+}
+
 // Bytes that begin as a JPEG does.
 pub fn jpeg(contents: Str) -> List<u8> {
   var bytes: List<u8> = [0xff, 0xd8, 0xff, 0xe0]

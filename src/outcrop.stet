@@ -2,14 +2,15 @@
 import unicode
 import ./chains
 import ./grid { Point }
-import ./state { State }
+import ./planes { Mean, Plane }
+import ./state { Measurement, State }
 
 // One of an outcrop's measurements. This leaves out its notes, since a full notebook's wouldn't fit
 // in one request's memory.
-pub data Member { id: Text, name: Text, place: Point }
+pub data Member { id: Text, name: Text, place: Point, plane: Plane, recorded_by: Text }
 
-// The members are oldest first.
-pub data Outcrop { members: List<Member>, place: Point } where not members.is_empty()
+// The members are oldest first. A disputed outcrop has no mean.
+pub data Outcrop { members: List<Member>, place: Point, mean: Mean? } where not members.is_empty()
 
 fn Outcrop.new(take members: List<Member>) -> Outcrop {
   place = Point {
@@ -17,10 +18,21 @@ fn Outcrop.new(take members: List<Member>) -> Outcrop {
     northing: average(members.map(member => member.place.northing)),
   }
 
-  Outcrop { members, place }
+  mean = planes.mean_of(members.map(member => member.plane))
+  Outcrop { members, place, mean }
 }
 
 pub fn Outcrop.name(self) -> Str { @members[0].name }
+
+pub data Stray { member: Member, is_reversed: Bool }
+
+// Returns the members that the mean leaves out, oldest first.
+pub fn Outcrop.strays(self) -> List<Stray> {
+  Mean { central, .. } = @mean else return []
+  @members.filter(member => not member.plane.agrees_with(central)).map(member => {
+    Stray { member, is_reversed: member.plane.reversed().agrees_with(central) }
+  })
+}
 
 // Halves round up.
 fn average(numbers: [Int]) -> Int {
@@ -39,8 +51,14 @@ pub fn find_all(state: State, season: Str) -> List<Outcrop> {
 fn members_of(state: State, season: Str) -> List<Member> {
   var members = List<Member>()
   for row in state.measurements.all().under(season) {
-    reading = row.value().reading
-    members.push(Member { id: row.key().1, name: reading.outcrop, place: reading.place })
+    Measurement { reading, author_email, .. } = row.value()
+    members.push(Member {
+      id: row.key().1,
+      name: reading.outcrop,
+      place: reading.place,
+      plane: Plane { strike: reading.strike.azimuth, dip: reading.dip },
+      recorded_by: author_email,
+    })
   }
 
   members

@@ -3,7 +3,10 @@ import json { Json }
 import server/http { Request, SignedIn }
 import server/verbs { Verbs }
 import ./access
-import ./outcrop { Outcrop }
+import ./bearings { BearingView }
+import ./compass { Bearing }
+import ./outcrop { Outcrop, Stray }
+import ./planes { Plane }
 import ./state { database, State }
 
 pub fn add_routes(edit router: http.Router<Text>) {
@@ -12,7 +15,16 @@ pub fn add_routes(edit router: http.Router<Text>) {
 
 pub data OutcropList is Json { outcrops: List<OutcropView> }
 
-pub data OutcropView { outcrop: Text, easting: Int, northing: Int, measurement_ids: List<Text> }
+pub data OutcropView {
+  outcrop: Text,
+  easting: Int,
+  northing: Int,
+  measurement_ids: List<Text>,
+  mean: MeanView?,
+  strays: List<StrayView>,
+}
+
+OutcropView is Json { writes_null = true }
 
 fn OutcropView.new(found: Outcrop) -> OutcropView {
   OutcropView {
@@ -20,6 +32,29 @@ fn OutcropView.new(found: Outcrop) -> OutcropView {
     easting: found.place.easting,
     northing: found.place.northing,
     measurement_ids: found.members.map(member => member.id),
+    mean: found.mean.map(mean => MeanView(mean.plane)),
+    strays: found.strays().map(stray => StrayView(stray)),
+  }
+}
+
+pub data MeanView { strike: BearingView, dip: Int, dip_direction: BearingView }
+
+fn MeanView.new(plane: Plane) -> MeanView {
+  strike = Bearing(plane.strike)
+  MeanView {
+    strike: BearingView(strike),
+    dip: plane.dip,
+    dip_direction: BearingView(compass.dip_direction(strike)),
+  }
+}
+
+pub data StrayView { measurement_id: Text, recorded_by: Text, reversed: Bool }
+
+fn StrayView.new(stray: Stray) -> StrayView {
+  StrayView {
+    measurement_id: stray.member.id,
+    recorded_by: stray.member.recorded_by,
+    reversed: stray.is_reversed,
   }
 }
 

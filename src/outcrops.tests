@@ -1,5 +1,7 @@
 import server/scenarios { TestClient, anonymous }
-import ./course { id_of, log_in, measure, start_season, student, with_server }
+import ./course {
+  id_of, log_in, measure, measure_hinge, measure_mill_quarry, start_season, student, with_server,
+}
 
 // One line for each outcrop, with its name, its place and how many measurements it has.
 fn outcrops_in(person: TestClient, season: Str) -> List<Text> {
@@ -67,6 +69,48 @@ test "names match whatever their case and surrounding spaces, and the oldest is 
 
     expect leader.put(oldest, course.reading("Rhôs FAWR", 3, 0, "30", 45)).status() == 200
     expect outcrops_in(leader, spring) == [`"Rhôs FAWR" 1 0 3`] + others
+  })
+}
+
+fn stray_json(measurement: Str, name: Str, reversed: Bool) -> Text {
+  json.object()
+    .put("measurement_id", id_of(measurement))
+    .put("recorded_by", "{name}@example.com")
+    .put("reversed", reversed)
+    .finish()
+}
+
+test "an outcrop has a mean and names its strays, until they're corrected" with scenarios {
+  with_server(() => {
+    leader = log_in("leader")
+    spring = start_season(leader, "Spring")
+    (ann, bo) = (student(leader, spring, "ann"), student(leader, spring, "bo"))
+    quarry = measure_mill_quarry(ann, bo, spring)
+    all_but_strays = `{"outcrops":[{"outcrop":"Mill Quarry","easting":412500,"northing":5631230,`
+      + `"measurement_ids":`
+      + json.encode(quarry.map(path => id_of(path)))
+      + `,"mean":{"strike":{"azimuth":30,"quadrant":"N30E"},"dip":45,`
+      + `"dip_direction":{"azimuth":120,"quadrant":"S60E"}},"strays":`
+    (bos, anns) = (stray_json(quarry[3], "bo", true), stray_json(quarry[4], "ann", false))
+    expect ann.get("{spring}/outcrops").body == "{all_but_strays}[{bos},{anns}]}]}"
+
+    course.correct_mill_quarry(bo, quarry)
+    expect ann.get("{spring}/outcrops").body == "{all_but_strays}[{anns}]}]}"
+  })
+}
+
+test "an outcrop where no more than half agree has no mean and no strays" with scenarios {
+  with_server(() => {
+    leader = log_in("leader")
+    spring = start_season(leader, "Spring")
+    _ = measure_hinge(leader, spring)
+    for dip in [30, 46] { _ = measure(leader, spring, "Bend", strike: 30, dip: dip) }
+
+    expect outcrops_in(leader, spring) == [`"Hinge" 412605 5631200 2`, `"Bend" 0 0 2`]
+    reply = leader.get("{spring}/outcrops")
+    for at in ["outcrops.0", "outcrops.1"] {
+      expect reply.json_at("{at}.mean") == "null" and reply.json_at("{at}.strays") == "[]"
+    }
   })
 }
 
