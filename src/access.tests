@@ -41,7 +41,9 @@ fn ask_everything(person: TestClient, ids: Ids, adds: Bool) -> List<Text> {
     "{season}/outcrops",
     "{season}/section?start=0,0&end=9,9",
     "{season}/section?start=0,0&end=0,0",
+    "{season}/section?start=0,0&end=9,9&by=outcrop",
     "{season}/section.svg?start=0,0&end=9,9",
+    "{season}/section.svg?start=0,0&end=9,9&by=outcrop",
     "{season}/notebook.csv",
     measurement,
     photo,

@@ -1,13 +1,19 @@
 // A cross-section: a line on the map, and the beds that were measured near it.
 import ./compass { Bearing }
 import ./dips { AcuteAngle, Dip, LineEnd }
-import ./grid { Distance, Line, Position }
-import ./state { State }
+import ./grid { Distance, Line, Point, Position }
+import ./outcrop { Member, Outcrop }
+import ./state { Reading, State }
+
+// A section by outcrop shows means, each with the number of readings that it counts, and the
+// readings of disputed outcrops. Any other section shows plain readings.
+pub type BedKind = reading | mean(Int) | disputed
 
 // This leaves out the measurement's notes, since a full notebook's wouldn't fit in one request's
 // memory.
 pub data Bed {
-  measurement_id: Text,
+  kind: BedKind,
+  measurement_id: Text,  // a mean goes by its outcrop's oldest measurement
   outcrop: Text,
   strike: Bearing,
   dip: Dip,
@@ -16,8 +22,30 @@ pub data Bed {
   dips_toward: LineEnd?,
 }
 
+fn Bed.new(
+  kind: BedKind,
+  id: Str,
+  name: Str,
+  place: Point,
+  strike: Bearing,
+  dip: Dip,
+  line: Line,
+) -> Bed {
+  trend = line.trend()
+  Bed {
+    kind,
+    measurement_id: id,
+    outcrop: name,
+    strike,
+    dip,
+    position: line.position_of(place),
+    apparent_dip: dips.apparent_dip(strike.azimuth, dip, trend),
+    dips_toward: dips.dips_toward(strike.azimuth, dip, trend),
+  }
+}
+
 // The beds are in order along the line.
-pub data Section { line: Line, within: Distance, beds: List<Bed> }
+pub data Section { line: Line, within: Distance, is_by_outcrop: Bool, beds: List<Bed> }
 
 pub fn cut(state: State, season: Str, line: Line, within: Distance) -> Section {
   claim result.line == line and result.within == within
@@ -34,7 +62,6 @@ pub fn cut(state: State, season: Str, line: Line, within: Distance) -> Section {
     not (result.beds[i].position.along < result.beds[i - 1].position.along)
   }
 
-  trend = line.trend()
   var beds = List<Bed>()
   for row in state.measurements.all().under(season) {
     invariant every bed in beds { is_as_measured(bed, state, season, line) }
@@ -48,21 +75,43 @@ pub fn cut(state: State, season: Str, line: Line, within: Distance) -> Section {
             }
     }
 
-    reading = row.value().reading
-    if not line.is_near(reading.place, within) { continue }
-    beds.push(Bed {
-      measurement_id: row.key().1,
-      outcrop: reading.outcrop,
-      strike: reading.strike,
-      dip: reading.dip,
-      position: line.position_of(reading.place),
-      apparent_dip: dips.apparent_dip(reading.strike.azimuth, reading.dip, trend),
-      dips_toward: dips.dips_toward(reading.strike.azimuth, reading.dip, trend),
-    })
+    Reading { outcrop: name, place, strike, dip, .. } = row.value().reading
+    if not line.is_near(place, within) { continue }
+    beds.push(Bed(:reading, row.key().1, name, place, strike, dip, line))
   }
 
   beds.sort_by(bed => bed.position.along)
-  Section { line, within, beds }
+  Section { line, within, is_by_outcrop: false, beds }
+}
+
+pub fn cut_by_outcrop(state: State, season: Str, line: Line, within: Distance) -> Section {
+  var beds = outcrop.find_all(state, season).flat_map(found => near_beds(found, line, within))
+  beds.sort_by(bed => (bed.position.along, bed.measurement_id[..]))
+  Section { line, within, is_by_outcrop: true, beds }
+}
+
+fn near_beds(found: Outcrop, line: Line, within: Distance) -> List<Bed> {
+  // A disputed outcrop may be a real hinge, so its readings are shown singly.
+  mean = found.mean else {
+    near = found.members.filter(member => line.is_near(member.place, within))
+    return near.map((Member { id, name, place, plane, .. }) => {
+      Bed(:disputed, id, name, place, Bearing(plane.strike), plane.dip, line)
+    })
+  }
+
+  if not line.is_near(found.place, within) { return [] }
+  Member { id, name, .. } = found.members[0]
+  [
+    Bed(
+      :mean(mean.readings),
+      id,
+      name,
+      found.place,
+      Bearing(mean.plane.strike),
+      mean.plane.dip,
+      line,
+    ),
+  ]
 }
 
 pub spec fn has_near_bed(state: State, season: Str, id: Str, line: Line, within: Distance) -> Bool {
@@ -72,7 +121,8 @@ pub spec fn has_near_bed(state: State, season: Str, id: Str, line: Line, within:
 spec fn is_as_measured(bed: Bed, state: State, season: Str, line: Line) -> Bool {
   row = state.measurements.row((season, bed.measurement_id)) else return false
   reading = row.reading
-  bed.outcrop == reading.outcrop
+  bed.kind == :reading
+    and bed.outcrop == reading.outcrop
     and bed.strike == reading.strike
     and bed.dip == reading.dip
     and identical(bed.position, line.position_of(reading.place))

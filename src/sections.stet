@@ -34,7 +34,11 @@ SentPoint is FromText {
   }
 }
 
-pub data WantedSection is http.Query { start: SentPoint, end: SentPoint, within: Distance = 100 }
+pub type Grouping = outcrop
+
+pub data WantedSection { start: SentPoint, end: SentPoint, within: Distance = 100, by: Grouping? }
+
+pub WantedSection is http.Query { null_is_none = false }
 
 fn WantedSection.line(self) -> Line {
   claim succeeds == (@start.point != @end.point)
@@ -55,7 +59,10 @@ pub fn cut_for(
   wanted: WantedSection,
 ) -> Section {
   access.check_may_open(state, season, caller.id, caller.role)
-  section.cut(state, season, wanted.line(), wanted.within)
+  match wanted.by {
+    none => section.cut(state, season, wanted.line(), wanted.within)
+    some(:outcrop) => section.cut_by_outcrop(state, season, wanted.line(), wanted.within)
+  }
 }
 
 pub type Metres = Decimal(1)
@@ -66,8 +73,9 @@ fn metres(length: F64) -> Metres {
 
 pub data SectionView is Json { trend: Trend, length: Metres, within: Int, beds: List<BedView> }
 
+// Only a section by outcrop has `readings` and `disputed`. An outer none leaves a field out.
 pub data BedView {
-  measurement_id: Text,
+  measurement_id: Text?,
   outcrop: Text,
   along: Metres,
   offset: Metres,
@@ -75,13 +83,21 @@ pub data BedView {
   dip: Int,
   apparent_dip: Degrees,
   dips_toward: LineEnd?,
+  readings: Int??,
+  disputed: Bool??,
 }
 
 BedView is Json { writes_null = true }
 
 fn BedView.new(bed: Bed) -> BedView {
+  (readings, disputed): (Int??, Bool??) = match bed.kind {
+    :reading => (none, none)
+    :mean(count) => (some(some(count)), some(some(false)))
+    :disputed => (some(some(1)), some(some(true)))
+  }
+
   BedView {
-    measurement_id: bed.measurement_id,
+    measurement_id: if bed.kind is :mean(_) { none } else { bed.measurement_id },
     outcrop: bed.outcrop,
     along: metres(bed.position.along),
     offset: metres(bed.position.offset),
@@ -89,6 +105,8 @@ fn BedView.new(bed: Bed) -> BedView {
     dip: bed.dip,
     apparent_dip: bed.apparent_dip,
     dips_toward: bed.dips_toward,
+    readings,
+    disputed,
   }
 }
 
@@ -111,18 +129,19 @@ pub fn view_for(
     == (access.belongs(state, season, caller.id, caller.role) and wanted.start != wanted.end)
   claim if succeeds and wanted.line() returns line { result.trend == line.trend() }
 
-  // The reply has each of this season's near beds once, and no other.
-  claim if succeeds and wanted.line() returns line {
+  // Without `by`, the reply has each of this season's near beds once, and no other.
+  claim if succeeds and wanted.by is none and wanted.line() returns line {
     every id: Text {
-      result.beds.count(bed => bed.measurement_id == id)
+      result.beds.count(bed => bed.measurement_id == some(id))
         == if section.has_near_bed(state, season, id, line, wanted.within) { 1 } else { 0 }
     }
   }
 
   // Each has the strike and dip that were recorded for it, and the apparent dip that those give.
-  claim if succeeds {
+  claim if succeeds and wanted.by is none {
     every bed in result.beds {
-      state.measurements.row((season, bed.measurement_id))?.reading is some(reading)
+      bed.measurement_id is some(id)
+        and state.measurements.row((season, id))?.reading is some(reading)
         and bed.outcrop == reading.outcrop
         and bed.strike.azimuth == reading.strike.azimuth
         and bed.strike.quadrant == reading.strike.quadrant.text()
@@ -149,12 +168,15 @@ pub fn view_for(
     }
   }
 
-  Section { line, within, beds } = cut_for(caller, state, season, wanted)
+  Section { line, within, beds, .. } = cut_for(caller, state, season, wanted)
   views = beds.map(bed => BedView(bed))
 
   // Without this step, the proof needs a long search.
-  prove every id: Text {
-    views.count(bed => bed.measurement_id == id) == beds.count(bed => bed.measurement_id == id)
+  prove if wanted.by is none {
+    every id: Text {
+      views.count(bed => bed.measurement_id == some(id))
+        == beds.count(bed => bed.measurement_id == id)
+    }
   }
 
   SectionView { trend: line.trend(), length: metres(line.length()), within, beds: views }

@@ -1,6 +1,8 @@
 import server/scenarios { Reply, TestClient }
 import ./compass { Azimuth }
-import ./course { log_in, measure, start_season, student, with_server }
+import ./course {
+  id_of, log_in, measure, measure_hinge, measure_mill_quarry, start_season, student, with_server,
+}
 import ./dips { Dip }
 
 // One line for each bed, with its outcrop, position, apparent dip and direction.
@@ -180,6 +182,8 @@ test "a section needs two different points, in a notebook that's open to the cal
       "start=51.5,-0.1&end=6,6",
       "start=0,100000001&end=6,6",
       "start=5,5&end=6,6&within=-1",
+      "start=5,5&end=6,6&within=",
+      "start=5,5&end=5,5&by=outcrop",
     ] {
       expect leader.get("{spring}/section?{query}").status() == 400
     }
@@ -188,5 +192,77 @@ test "a section needs two different points, in a notebook that's open to the cal
     cy = student(leader, start_season(leader, "Autumn"), "cy")
     expect cy.get("{spring}/section?start=5,5&end=6,6").status() == 404
     expect cy.get("{spring}/section.svg?start=5,5&end=6,6").status() == 404
+  })
+}
+
+const past_the_quarry = "start=412000,5631200&end=413000,5631200"
+
+test "a section by outcrop shows a mean as one bed, at its outcrop's place" with scenarios {
+  with_server(() => {
+    leader = log_in("leader")
+    spring = start_season(leader, "Spring")
+    (ann, bo) = (student(leader, spring, "ann"), student(leader, spring, "bo"))
+    quarry = measure_mill_quarry(ann, bo, spring)
+    path = "{spring}/section?{past_the_quarry}"
+    bed = `"outcrop":"Mill Quarry","along":500.0,"offset":-30.0,`
+    slope =
+      `"strike":{"azimuth":30,"quadrant":"N30E"},"dip":45,"apparent_dip":40.9,"dips_toward":"end"`
+    all_but_count = `[{"measurement_id":null,` + bed + slope
+    expect ann.get("{path}&by=outcrop").json_at("beds")
+      == all_but_count + `,"readings":3,"disputed":false}]`
+    expect ann.get("{path}&by=outcrop&within=30").int_at("beds.size") == 1
+    expect ann.get("{path}&by=outcrop&within=29").int_at("beds.size") == 0
+
+    plain = ann.get(path)
+    expect plain.int_at("beds.size") == 5 and ann.get("{path}&within=29").int_at("beds.size") == 2
+    expect plain.json_at("beds.4")
+      == "\{\"measurement_id\":\"{id_of(quarry[1])}\","
+        + `"outcrop":" mill quarry","along":503.0,"offset":-32.0,`
+        + slope
+        + "}"
+
+    course.correct_mill_quarry(bo, quarry)
+    expect ann.get("{path}&by=outcrop").json_at("beds")
+      == all_but_count + `,"readings":4,"disputed":false}]`
+  })
+}
+
+test "a section by outcrop shows a disputed outcrop's near readings singly" with scenarios {
+  with_server(() => {
+    leader = log_in("leader")
+    spring = start_season(leader, "Spring")
+    hinge = measure_hinge(leader, spring)
+    reply = leader.get("{spring}/section?{past_the_quarry}&by=outcrop")
+    expect beds_in(reply) == [`"Hinge" 600.0 0.0 40.9 "end"`, `"Hinge" 610.0 0.0 40.9 "start"`]
+    for i, measurement in hinge {
+      expect reply.text_at("beds.{i}.measurement_id") == id_of(measurement)
+      expect reply.int_at("beds.{i}.readings") == 1 and reply.json_at("beds.{i}.disputed") == "true"
+    }
+
+    // This takes the outcrop's place off the line. A mean comes between two beds that are as far
+    // along.
+    _ = measure(leader, spring, "Crag", 412_610, 5_631_201, strike: 0, dip: 20)
+    _ = measure(leader, spring, "HINGE", 412_610, 5_631_202, strike: 90, dip: 45)
+    _ = measure(leader, spring, "Hinge", 412_610, 5_631_240, strike: 270, dip: 45)
+    expect beds_in(leader.get("{spring}/section?{past_the_quarry}&by=outcrop&within=2")) == [
+      `"Hinge" 600.0 0.0 40.9 "end"`,
+      `"Hinge" 610.0 0.0 40.9 "start"`,
+      `"Crag" 610.0 -1.0 20.0 "end"`,
+      `"HINGE" 610.0 -2.0 0.0 null`,
+    ]
+  })
+}
+
+test "a section can be by outcrop, and by nothing else" with scenarios {
+  with_server(() => {
+    leader = log_in("leader")
+    spring = start_season(leader, "Spring")
+    for route in ["section", "section.svg"] {
+      path = "{spring}/{route}?{past_the_quarry}"
+      expect leader.get("{path}&by=outcrop").status() == 200
+      for by in ["author", "", "Outcrop", "outcrops", "0", "null", "outcrop&by=author"] {
+        expect leader.get("{path}&by={by}").status() == 400
+      }
+    }
   })
 }
