@@ -6,7 +6,8 @@ import ./section { Bed, Section }
 
 // In pixels.
 const width = 960.0
-const height = 620.0
+const plain_height = 620.0
+const by_outcrop_height = 700.0  // with room for the longer labels, and a key
 const margin = 80.0
 const map_y = 190.0      // where the line is on the map
 const map_reach = 110.0  // how far the map extends on each side of the line
@@ -40,10 +41,13 @@ pub fn draw(section: Section) -> Html {
   north = 90.0 - F64(line.trend())  // clockwise from the top of the picture
   symbols = section.beds.map(bed => map_symbol(bed, scale, north))
   traces = section.beds.map(bed => bed_trace(bed, scale))
+  height = if section.is_by_outcrop { by_outcrop_height } else { plain_height }
+  subject = if section.is_by_outcrop { ", showing outcrop means" } else { "" }
+  key: Html = if section.is_by_outcrop { key_to_labels() } else { "" }
   """
     <svg xmlns="http://www.w3.org/2000/svg" viewBox="0 0 {width} {height}" font-family="sans-serif" font-size="12">
     <rect width="{width}" height="{height}" fill="white"/>
-    <text x="20" y="28" font-size="16">Section from A ({label(line.start)}) to B ({label(line.end)})</text>
+    <text x="20" y="28" font-size="16">Section from A ({label(line.start)}) to B ({label(line.end)}){subject}</text>
     <text x="20" y="48">Trend {line.trend().text()}°, length {line.length().to_fixed(0)} m, beds within {section.within} m</text>
     <g transform="translate({width - 40.0} 45) rotate({north.to_fixed(1)})">
     <path d="M0 -16 l6 30 l-6 -6 l-6 6 z"/><text y="-20" text-anchor="middle">N</text></g>
@@ -52,8 +56,14 @@ pub fn draw(section: Section) -> Html {
     {section_line(start_x, end_x, map_y)}
     {section_line(start_x, end_x, ground_y)}
     {symbols}
-    {traces}
+    {traces}{key}
     </svg>
+    """
+}
+
+fn key_to_labels() -> Html {
+  """
+    <text x="20" y="{by_outcrop_height - 12.0}" fill="#666">A number in brackets is how many readings a mean counts. A question mark is for one reading of a disputed outcrop.</text>
     """
 }
 
@@ -92,9 +102,18 @@ fn bed_trace(bed: Bed, scale: Scale) -> Html {
   """
     <g transform="translate({scale.x(bed.position.along)} {ground_y})">
     <path d="{shape}" transform="rotate({turn.text()})" stroke="#a0421c" stroke-width="2.5"/><circle r="2.5"/>
-    <text transform="translate(4 52) rotate(-90)" text-anchor="end">{short_name(bed.outcrop)}</text>
+    <text transform="translate(4 52) rotate(-90)" text-anchor="end">{bed_label(bed)}</text>
     <text transform="translate(4 -7) rotate(-90)">{bed.apparent_dip.text()}°</text></g>
     """
+}
+
+fn bed_label(bed: Bed) -> Text {
+  name = short_name(bed.outcrop)
+  match bed.kind {
+    :reading => name
+    :mean(readings) => "{name} ({readings})"
+    :disputed => "{name} (?)"
+  }
 }
 
 // XML has no way to write most control characters, and one of them would spoil the whole picture.

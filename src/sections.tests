@@ -4,6 +4,7 @@ import ./course {
   id_of, log_in, measure, measure_hinge, measure_mill_quarry, start_season, student, with_server,
 }
 import ./dips { Dip }
+import ./plot { read_plot }
 
 // One line for each bed, with its outcrop, position, apparent dip and direction.
 fn beds_in(reply: Reply) -> List<Text> {
@@ -250,6 +251,41 @@ test "a section by outcrop shows a disputed outcrop's near readings singly" with
       `"Crag" 610.0 -1.0 20.0 "end"`,
       `"HINGE" 610.0 -2.0 0.0 null`,
     ]
+  })
+}
+
+// One line for each trace in a drawing, with its label, its apparent dip and the way that it
+// points.
+fn traces_in(picture: Reply) -> List<Text> {
+  read_plot(picture.body).marks.filter(mark => mark.labels.size == 2).map(trace => {
+    "{trace.labels[0].text}, {trace.labels[1].text}, {trace.strokes[0].heading().to_fixed(1)}"
+  })
+}
+
+test "a drawing by outcrop says so, counts each mean's readings and marks disputed ones"
+    with scenarios {
+  with_server(() => {
+    leader = log_in("leader")
+    spring = start_season(leader, "Spring")
+    _ = measure_mill_quarry(leader, leader, spring)
+    path = "{spring}/section.svg?{past_the_quarry}"
+    picture = leader.get("{path}&by=outcrop")
+    expect read_plot(picture.body).labels.any(label => label.text.contains("outcrop means"))
+    expect traces_in(picture) == ["Mill Quarry (3), 40.9°, 130.9"]
+    expect traces_in(leader.get("{path}&by=outcrop&within=29")).is_empty()
+
+    _ = measure_hinge(leader, spring)
+    _ = measure(leader, spring, "<The long cutting by the road>", 412_900, 5_631_200, 0, 20)
+    expect traces_in(leader.get("{path}&by=outcrop")) == [
+      "Mill Quarry (3), 40.9°, 130.9",
+      "Hinge (?), 40.9°, 130.9",
+      "Hinge (?), 40.9°, -130.9",
+      "<The long cutting by… (1), 20.0°, 110.0",
+    ]
+
+    plain = leader.get(path)
+    expect not plain.contains("mean") and traces_in(plain).size == 8
+    expect traces_in(plain).all(trace => not trace.contains("("))
   })
 }
 
