@@ -45,6 +45,7 @@ fn ask_everything(person: TestClient, ids: Ids, adds: Bool) -> List<Text> {
     "{season}/section.svg?start=0,0&end=9,9",
     "{season}/section.svg?start=0,0&end=9,9&by=outcrop",
     "{season}/notebook.csv",
+    "{season}/outcrops.csv",
     measurement,
     photo,
   ] {

@@ -36,7 +36,10 @@ fn set_up_season(name: Str) -> Customer {
   Customer {
     people: [author, partner],
     staff: [leader],
-    staff_only: ["POST /seasons", "/seasons/:season/students/*", "/seasons/:season/notebook.csv"],
+    staff_only: [
+      "POST /seasons", "/seasons/:season/students/*", "/seasons/:season/notebook.csv",
+      "/seasons/:season/outcrops.csv",
+    ],
     leavers: [(leaver, leader.new_request("DELETE", "{season}/students/{leaver_id}", ""))],
   }
 }

@@ -127,3 +127,20 @@ test "only the leader and a season's students get its outcrops" with scenarios {
     expect anonymous().get("{spring}/outcrops").status() == 401
   })
 }
+
+test "another season's readings of the same outcrop change nothing" with scenarios {
+  with_server(() => {
+    leader = log_in("leader")
+    (spring, autumn) = (start_season(leader, "Spring"), start_season(leader, "Autumn"))
+    _ = measure_mill_quarry(leader, leader, spring)
+    line = "start=412000,5631200&end=413000,5631200&by=outcrop"
+    routes: List<Text> = ["outcrops", "outcrops.csv", "section?{line}", "section.svg?{line}"]
+    before = routes.map(route => leader.get("{spring}/{route}").body)
+    expect before.all(body => body.contains("Mill Quarry"))
+
+    cy = student(leader, autumn, "cy")
+    _ = measure(cy, autumn, "Mill Quarry", 412_500, 5_631_230, strike: 40, dip: 50)
+    expect routes.map(route => leader.get("{spring}/{route}").body) == before
+    expect outcrops_in(cy, autumn) == [`"Mill Quarry" 412500 5631230 1`]
+  })
+}

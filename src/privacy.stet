@@ -10,15 +10,16 @@ import ./sheet
 import ./state { State }
 
 // Every route that reads a season. main.stet claims that none is left out.
-pub table Read | route: Str {
-  students     | "GET /seasons/:season/students"
-  page         | "GET /seasons/:season/measurements"
-  measurement  | "GET /seasons/:season/measurements/:id"
-  photo        | "GET /seasons/:season/measurements/:id/photos/:photo_id"
-  outcrops     | "GET /seasons/:season/outcrops"
-  section      | "GET /seasons/:season/section"
-  picture      | "GET /seasons/:season/section.svg"
-  sheet        | "GET /seasons/:season/notebook.csv"
+pub table Read   | route: Str {
+  students       | "GET /seasons/:season/students"
+  page           | "GET /seasons/:season/measurements"
+  measurement    | "GET /seasons/:season/measurements/:id"
+  photo          | "GET /seasons/:season/measurements/:id/photos/:photo_id"
+  outcrops       | "GET /seasons/:season/outcrops"
+  section        | "GET /seasons/:season/section"
+  picture        | "GET /seasons/:season/section.svg"
+  sheet          | "GET /seasons/:season/notebook.csv"
+  outcrops_sheet | "GET /seasons/:season/outcrops.csv"
 }
 
 // The inputs that any of those routes has.
@@ -34,6 +35,7 @@ fn try_to_read(read: Read, caller: SignedIn<Text>, state: State, inputs: Inputs)
     :outcrops => { _ = outcrops.list_for(caller, state, season) }
     :section => { _ = sections.view_for(caller, state, season, section) }
     :picture => { _ = sections.cut_for(caller, state, season, section) }
+    :outcrops_sheet => { _ = sheet.outcrops_sheet_for(caller, state, season) }
     // A row that was sent ahead of the refusal would turn it into a 403, and break the claim below.
     :sheet => sheet.write_sheet(caller, state, season, _ => fail error.forbidden())
   }

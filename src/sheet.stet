@@ -1,17 +1,19 @@
-// The route that exports a season's whole notebook as a spreadsheet.
+// The routes that export a season's whole notebook, or its outcrops, as a spreadsheet.
 import csv
 import error
-import server/http { SignedIn, Staff }
+import server/http { Request, Response, SignedIn, Staff }
 import server/sheets
 import server/verbs { Verbs }
 import ./access
-import ./compass
+import ./compass { Bearing }
+import ./outcrop { Outcrop }
 import ./state { database, Measurement, State }
 
 pub fn add_routes(edit router: http.Router<Text>) {
   claim before http.Router.adds(_, route, _) { route.entry is :staff }
 
   router.stream("GET /seasons/:season/notebook.csv", download)
+  router.read("GET /seasons/:season/outcrops.csv", download_outcrops)
 }
 
 // Without this, Excel shows letters outside ASCII wrongly.
@@ -83,19 +85,21 @@ fn has_only_date_words(text: Str) -> Bool {
 }
 
 // :words doesn't mark a date that has letters. :codes does, but it would also mark "Stop 3".
-fn Column.format_for(self, text: Str) -> csv.ColumnFormat {
-  if @format == :words and has_only_date_words(text) { :codes } else { @format }
+fn format_for(text: Str, usual: csv.ColumnFormat) -> csv.ColumnFormat {
+  if usual == :words and has_only_date_words(text) { :codes } else { usual }
 }
 
-fn csv_row(cells: [Text]) -> Text {
-  formats = Column.all.map(column => column.format_for(cells[Int(column)]))
+const notebook_formats = Column.all.map(column => column.format)
+
+fn csv_row(usual_formats: [csv.ColumnFormat], cells: [Text]) -> Text {
+  formats = List.filled_by(cells.size, i => format_for(cells[i], usual_formats[i]))
   var writer = csv.Writer.for_people(',', formats)
   writer.write_row(cells)
   writer.take_text()
 }
 
 fn measurement_row(id: Str, measurement: Measurement) -> Text {
-  csv_row(Column.all.map(column => cell(column, id, measurement)))
+  csv_row(notebook_formats, Column.all.map(column => cell(column, id, measurement)))
 }
 
 // A full sheet can be 340 MB, so it's sent a row at a time. Keeping one State for the whole
@@ -131,7 +135,7 @@ pub fn write_sheet(
   }
 
   access.check_may_open(state, season, caller.id, caller.role)
-  add(byte_order_mark + csv_row(Column.all.map(column => Text(column.name))))
+  add(byte_order_mark + csv_row(notebook_formats, Column.all.map(column => Text(column.name))))
   for row in state.measurements.all().under(season) {
     invariant csv.Writer.write_row.calls.size + _rest.rows_left().size()
       == 1 + state.measurements.count_under(season)
@@ -143,4 +147,55 @@ pub fn write_sheet(
 
     add(measurement_row(row.key().1, row.value()))
   }
+}
+
+table OutcropColumn      | format: csv.ColumnFormat {
+  outcrop                | :words
+  easting                | :general
+  northing               | :general
+  measurements           | :general
+  strays                 | :general
+  strike_azimuth         | :general
+  strike_quadrant        | :general
+  dip                    | :general
+  dip_direction_azimuth  | :general
+  dip_direction_quadrant | :general
+}
+
+const outcrop_formats = OutcropColumn.all.map(column => column.format)
+
+// A disputed outcrop has no mean, so those cells are empty.
+fn outcrop_cell(column: OutcropColumn, found: Outcrop) -> Text {
+  match (column, found.mean?.plane) {
+    (:outcrop, _) => found.name()
+    (:easting, _) => "{found.place.easting}"
+    (:northing, _) => "{found.place.northing}"
+    (:measurements, _) => "{found.members.size}"
+    (:strays, _) => "{found.strays().size}"
+    (_, none) => ""
+    (:strike_azimuth, some(mean)) => "{mean.strike}"
+    (:strike_quadrant, some(mean)) => Bearing(mean.strike).quadrant.text()
+    (:dip, some(mean)) => "{mean.dip}"
+    (:dip_direction_azimuth, some(mean)) => "{compass.dip_direction(Bearing(mean.strike)).azimuth}"
+    (:dip_direction_quadrant, some(mean)) =>
+      compass.dip_direction(Bearing(mean.strike)).quadrant.text()
+  }
+}
+
+// This sheet has no notes, so it's small enough to send whole.
+fn download_outcrops(leader: Staff<Text>, request: Request, season: Str) -> Response {
+  caller = http.caller_of_staff(leader)
+  text = database.read(request, state => outcrops_sheet_for(caller, state, season))
+  http.user_file_download(sheets.content_type, "outcrops.csv", text.into_bytes())
+}
+
+pub fn outcrops_sheet_for(caller: SignedIn<Text>, state: State, season: Str) -> Text {
+  access.check_may_open(state, season, caller.id, caller.role)
+  headings = OutcropColumn.all.map(column => Text(column.name))
+  var text = byte_order_mark + csv_row(outcrop_formats, headings)
+  for found in outcrop.find_all(state, season) {
+    text += csv_row(outcrop_formats, OutcropColumn.all.map(column => outcrop_cell(column, found)))
+  }
+
+  text
 }

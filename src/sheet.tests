@@ -39,6 +39,34 @@ test "the leader's sheet has each of the season's measurements, in both notation
   })
 }
 
+test "the leader's sheet of outcrops has a row for each, with its mean if it has one"
+    with scenarios {
+  with_server(() => {
+    leader = log_in("leader")
+    spring = start_season(leader, "Spring")
+    headings = "\u{feff}outcrop,easting,northing,measurements,strays,strike_azimuth,"
+      + "strike_quadrant,dip,dip_direction_azimuth,dip_direction_quadrant\r\n"
+    expect leader.get("{spring}/outcrops.csv").body == headings
+
+    (ann, bo) = (student(leader, spring, "ann"), student(leader, spring, "bo"))
+    course.correct_mill_quarry(bo, course.measure_mill_quarry(ann, bo, spring))
+    quarry = "Mill Quarry,412500,5631230,5,1,30,N30E,45,120,S60E\r\n"
+    expect leader.get("{spring}/outcrops.csv").body == headings + quarry
+
+    _ = course.measure_hinge(ann, spring)
+    _ = measure(bo, spring, "Crag", easting: -5, northing: -7, strike: 300, dip: 0)
+    reply = leader.get("{spring}/outcrops.csv")
+    expect reply.body.starts_with(headings + quarry)
+    expect rows_in(reply)[2..].map(row => row.join("|"))
+      == ["Hinge|412605|5631200|2|0|||||", "Crag|-5|-7|1|0|300|N60W|0|30|N30E"]
+    expect reply.header("content-type") == sheets.content_type
+    expect reply.header("content-disposition").starts_with(`attachment; filename="outcrops.csv"`)
+
+    expect ann.get("{spring}/outcrops.csv").status() == 403
+    expect leader.get("/seasons/unknown/outcrops.csv").status() == 404
+  })
+}
+
 test "a spreadsheet won't run an outcrop's name, or turn it into a date" with scenarios {
   with_server(() => {
     leader = log_in("leader")
@@ -49,6 +77,8 @@ test "a spreadsheet won't run an outcrop's name, or turn it into a date" with sc
     rows = rows_in(leader.get("{spring}/notebook.csv"))
     expect rows[1][0] == "'=1+1" and rows[2][0] == "'3-4"
     expect rows[3][0] == "'MAR12"
+    expect rows_in(leader.get("{spring}/outcrops.csv")).map(row => row[0])
+      == rows.map(row => row[0])
   })
 }
 
