@@ -44,7 +44,8 @@ fn mean_of_sorted(readings: [Plane]) -> Mean? {
     Tally { plane: same[0], pole: same[0].pole(), readings: same.size }
   })
 
-  central = try tallies.min_by(tally => (-count_agreeing(tallies, tally.pole), tally.plane))
+  by_dip = readings.group_by(plane => plane.dip)
+  central = try tallies.min_by(tally => (-count_agreeing(by_dip, tally.plane), tally.plane))
   counted = readings.count(plane => plane.agrees_with(central.plane))
   if 2 * counted <= readings.size { return none }
 
@@ -52,8 +53,49 @@ fn mean_of_sorted(readings: [Plane]) -> Mean? {
   Mean { plane, central: central.plane, readings: counted }
 }
 
-fn count_agreeing(tallies: [Tally], pole: Pole) -> Int {
-  tallies.sum(tally => if tally.pole.agrees_with(pole) { tally.readings } else { 0 })
+// Planes of two given dips agree if their strikes are less than `along` degrees apart, or less than
+// `opposite` degrees from being opposite.
+data Reach { along: Int, opposite: Int }
+
+// Returns the reach between this dip and each other one.
+fn reaches_from(dip: Dip) -> List<Reach> {
+  // The cosine only falls as the strike turns away.
+  turned = List.filled_by(181, strike => Plane { strike, dip }.pole())
+  List.filled_by(91, other_dip => {
+    other = Plane { strike: 0, dip: other_dip }.pole()
+    Reach {
+      along: turned.partition_point(pole => pole.dot(other) > least_cosine),
+      opposite: turned.size - turned.partition_point(pole => pole.dot(other) >= -least_cosine),
+    }
+  })
+}
+
+const reaches = List.filled_by(91, dip => reaches_from(dip))
+
+// Comparing every two of a full notebook's readings would outrun a request's CPU limit, so this
+// counts a range of strikes at each dip. The readings of each dip are in order of strike.
+fn count_agreeing(by_dip: Map<Dip, List<Plane>>, plane: Plane) -> Int {
+  var count = 0
+  for dip, readings in by_dip {
+    Reach { along, opposite } = reaches[plane.dip][dip]
+    count += count_near(readings, plane.strike, along)
+    count += count_near(readings, plane.strike + 180, opposite)
+  }
+
+  count
+}
+
+// Counts the readings whose strikes are less than `reach` degrees from this one.
+fn count_near(readings: [Plane], strike: Int, reach: Int) -> Int {
+  if reach == 0 { return 0 }
+  if reach > 180 { return readings.size }
+  count_below(readings, strike + reach) - count_below(readings, strike - reach + 1)
+}
+
+// Each whole turn counts all the readings again, so a range of strikes can pass through north.
+fn count_below(readings: [Plane], strike: Int) -> Int {
+  azimuth = strike.floor_mod(360)
+  strike.floor_div(360) * readings.size + readings.partition_point(plane => plane.strike < azimuth)
 }
 
 // Each pole is taken on the same side as the central one.

@@ -58,6 +58,20 @@ test "two planes agree just when the model's angle rounds to at most 15" {
   }
 }
 
+test "counting by ranges of strike gives what comparing each reading would, for any two dips" {
+  for other_dip in 0..=90 {
+    // Some strikes are missing and some repeat, so that a range in the wrong place is noticed.
+    readings = List
+      .filled_by(360, strike => List.filled(strike % 7, Plane { strike, dip: other_dip }))
+      .flat_map(same => same)
+    by_dip = readings.group_by(reading => reading.dip)
+    for dip in 0..=90 {
+      plane = Plane { strike: (dip * 91 + other_dip) % 360, dip }
+      expect count_agreeing(by_dip, plane) == readings.count(other => other.agrees_with(plane))
+    }
+  }
+}
+
 test "a lone reading is its own mean, and a half always rounds up" {
   for strike in 0..360 {
     for dip in 0..=90 {

@@ -98,6 +98,21 @@ def check_section(client, season):
     assert len(picture.findall(".//{*}circle")) == MAX_MEASUREMENTS
 
 
+def check_outcrops(client, season):
+    """The rows' notes wouldn't fit in a request's memory. test/full_outcrops.py has the timings."""
+    outcrops = json.loads(client.get(f"{season}/outcrops"))["outcrops"]
+    ids = [id for outcrop in outcrops for id in outcrop["measurement_ids"]]
+    assert sorted(ids) == list_ids(client, season)
+    assert client.get(f"{season}/outcrops.csv").count(OUTCROP.encode()) == len(outcrops)
+
+    line = f"start=0,0&end={MAX_MEASUREMENTS},0&by=outcrop"
+    beds = json.loads(client.get(f"{season}/section?{line}"))["beds"]
+    strays = sum(len(outcrop["strays"]) for outcrop in outcrops)
+    assert sum(bed["readings"] for bed in beds) + strays == MAX_MEASUREMENTS
+    picture = ElementTree.fromstring(client.get(f"{season}/section.svg?{line}"))
+    assert len(picture.findall(".//{*}circle")) == len(beds)
+
+
 def check_sheet(token, season, last_id):
     """The notebook changes while the download is stalled, which mustn't show in the sheet."""
     download = Client(token)
@@ -161,6 +176,7 @@ def main():
         client = Client(token)
         assert client.get(f"{photos}/{photo_id}") == photo
         check_section(client, season)
+        check_outcrops(client, season)
         check_sheet(token, season, ids[-1])
 
 
