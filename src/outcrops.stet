@@ -40,6 +40,10 @@ fn OutcropView.new(found: Outcrop) -> OutcropView {
 pub data MeanView { strike: BearingView, dip: Int, dip_direction: BearingView }
 
 fn MeanView.new(plane: Plane) -> MeanView {
+  claim result.strike.azimuth == plane.strike and result.dip == plane.dip
+  claim result.strike.quadrant == compass.to_quadrant(plane.strike).text()
+  claim result.dip_direction.is_dip_direction_of(plane.strike)
+
   strike = Bearing(plane.strike)
   MeanView {
     strike: BearingView(strike),

@@ -85,12 +85,17 @@ pub fn cut(state: State, season: Str, line: Line, within: Distance) -> Section {
 }
 
 pub fn cut_by_outcrop(state: State, season: Str, line: Line, within: Distance) -> Section {
+  claim result.line == line and result.within == within
+  claim every bed in result.beds { bed.is_cut_by(line) }
+
   var beds = outcrop.find_all(state, season).flat_map(found => near_beds(found, line, within))
   beds.sort_by(bed => (bed.position.along, bed.measurement_id[..]))
   Section { line, within, is_by_outcrop: true, beds }
 }
 
 fn near_beds(found: Outcrop, line: Line, within: Distance) -> List<Bed> {
+  claim every bed in result { bed.is_cut_by(line) }
+
   // A disputed outcrop may be a real hinge, so its readings are shown singly.
   mean = found.mean else {
     near = found.members.filter(member => line.is_near(member.place, within))
@@ -126,6 +131,11 @@ spec fn is_as_measured(bed: Bed, state: State, season: Str, line: Line) -> Bool 
     and bed.strike == reading.strike
     and bed.dip == reading.dip
     and identical(bed.position, line.position_of(reading.place))
-    and bed.apparent_dip == dips.apparent_dip(reading.strike.azimuth, reading.dip, line.trend())
-    and bed.dips_toward == dips.dips_toward(reading.strike.azimuth, reading.dip, line.trend())
+    and bed.is_cut_by(line)
+}
+
+// Whether its apparent dip is worked out from its own strike and dip, and the line's trend.
+pub spec fn Bed.is_cut_by(self, line: Line) -> Bool {
+  @apparent_dip == dips.apparent_dip(@strike.azimuth, @dip, line.trend())
+    and @dips_toward == dips.dips_toward(@strike.azimuth, @dip, line.trend())
 }

@@ -166,6 +166,16 @@ const outcrop_formats = OutcropColumn.all.map(column => column.format)
 
 // A disputed outcrop has no mean, so those cells are empty.
 fn outcrop_cell(column: OutcropColumn, found: Outcrop) -> Text {
+  claim if found.mean?.plane.strike is some(strike) {
+    match column {
+      :strike_azimuth => result == "{strike}"
+      :strike_quadrant => result == compass.to_quadrant(strike).text()
+      :dip_direction_azimuth => result == "{(strike + 90) % 360}"
+      :dip_direction_quadrant => result == compass.to_quadrant((strike + 90) % 360).text()
+      else => true
+    }
+  }
+
   match (column, found.mean?.plane) {
     (:outcrop, _) => found.name()
     (:easting, _) => "{found.place.easting}"
