@@ -27,6 +27,18 @@ pub data OutcropView {
 OutcropView is Json { writes_null = true }
 
 fn OutcropView.new(found: Outcrop) -> OutcropView {
+  claim if found.mean is none { result.mean is none and result.strays.is_empty() }
+
+  // Each measurement is either counted or listed as a stray.
+  claim if found.mean is some(mean) {
+    result.mean == MeanView(mean.plane)
+      and mean.readings + result.strays.size == result.measurement_ids.size
+      and result.strays.map(stray => stray.measurement_id)
+        == found.members
+          .filter(member => not member.plane.agrees_with(mean.central))
+          .map(member => member.id)
+  }
+
   OutcropView {
     outcrop: found.name(),
     easting: found.place.easting,
@@ -67,6 +79,16 @@ fn list(caller: SignedIn<Text>, request: Request, season: Str) -> OutcropList {
 }
 
 pub fn list_for(caller: SignedIn<Text>, state: State, season: Str) -> OutcropList {
+  claim succeeds == access.belongs(state, season, caller.id, caller.role)
+
+  // Each of this season's measurements is listed once, and no other.
+  claim if succeeds {
+    every id: Text {
+      result.outcrops.sum(listed => listed.measurement_ids.count(each => each == id))
+        == if state.measurements.row((season, id)) is none { 0 } else { 1 }
+    }
+  }
+
   access.check_may_open(state, season, caller.id, caller.role)
   OutcropList { outcrops: outcrop.find_all(state, season).map(found => OutcropView(found)) }
 }

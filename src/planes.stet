@@ -32,8 +32,21 @@ pub data Mean { plane: Plane, central: Plane, readings: Int }
 
 // Returns none if the readings are disputed.
 pub fn mean_of(readings: [Plane]) -> Mean? {
+  claim if result is some(mean) {
+    mean.readings == readings.count(plane => plane.agrees_with(mean.central))
+      and 2 * mean.readings > readings.size
+  }
+
   // Floats added in another order can give another sum, so the order of recording is dropped first.
   mean_of_sorted(readings.sorted())
+}
+
+pub proof fn order_never_changes_a_mean(readings: [Plane], reordered: [Plane]) {
+  require is_permutation(readings, reordered)
+
+  claim mean_of(readings) == mean_of(reordered)
+
+  prove identical(readings.sorted(), reordered.sorted())
 }
 
 // A plane, and how many readings have it.
