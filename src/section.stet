@@ -3,6 +3,7 @@ import ./compass { Bearing }
 import ./dips { AcuteAngle, Dip, LineEnd }
 import ./grid { Distance, Line, Point, Position }
 import ./outcrop { Member, Outcrop }
+import ./planes { Plane }
 import ./state { Reading, State }
 
 // A section by outcrop shows means, each with the number of readings that it counts, and the
@@ -87,6 +88,10 @@ pub fn cut(state: State, season: Str, line: Line, within: Distance) -> Section {
 pub fn cut_by_outcrop(state: State, season: Str, line: Line, within: Distance) -> Section {
   claim result.line == line and result.within == within
   claim every bed in result.beds { bed.is_cut_by(line) }
+  claim is_permutation(
+    result.beds,
+    outcrop.find_all(state, season).flat_map(found => near_beds(found, line, within)),
+  )
 
   var beds = outcrop.find_all(state, season).flat_map(found => near_beds(found, line, within))
   beds.sort_by(bed => (bed.position.along, bed.measurement_id[..]))
@@ -95,6 +100,20 @@ pub fn cut_by_outcrop(state: State, season: Str, line: Line, within: Distance) -
 
 fn near_beds(found: Outcrop, line: Line, within: Distance) -> List<Bed> {
   claim every bed in result { bed.is_cut_by(line) }
+  claim if found.mean is some(mean) {
+    result.size == (if line.is_near(found.place, within) { 1 } else { 0 }) and every bed in result {
+      bed.kind == :mean(mean.readings) and bed.shows(mean.plane, found.place, line)
+    }
+  }
+
+  claim if found.mean is none {
+    near = found.members.filter(member => line.is_near(member.place, within))
+    result.size == near.size and every i, bed in result {
+      bed.kind == :disputed
+        and bed.measurement_id == near[i].id
+        and bed.shows(near[i].plane, near[i].place, line)
+    }
+  }
 
   // A disputed outcrop may be a real hinge, so its readings are shown singly.
   mean = found.mean else {
@@ -132,6 +151,12 @@ spec fn is_as_measured(bed: Bed, state: State, season: Str, line: Line) -> Bool 
     and bed.dip == reading.dip
     and identical(bed.position, line.position_of(reading.place))
     and bed.is_cut_by(line)
+}
+
+spec fn Bed.shows(self, plane: Plane, place: Point, line: Line) -> Bool {
+  @strike.azimuth == plane.strike
+    and @dip == plane.dip
+    and identical(@position, line.position_of(place))
 }
 
 // Whether its apparent dip is worked out from its own strike and dip, and the line's trend.

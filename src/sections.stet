@@ -151,6 +151,16 @@ pub fn view_for(
     }
   }
 
+  // With `by`, it has the beds of this season's section by outcrop.
+  claim if succeeds and wanted.by is not none and wanted.line() returns line {
+    beds = section.cut_by_outcrop(state, season, line, wanted.within).beds
+    result.beds.size == beds.size and every i, bed in result.beds {
+      bed.strike == BearingView(beds[i].strike)
+        and bed.dip == beds[i].dip
+        and bed.apparent_dip == beds[i].apparent_dip
+    }
+  }
+
   claim if succeeds {
     every bed in result.beds { bed.apparent_dip.units <= bed.dip * 10 }
   }
