@@ -58,6 +58,11 @@ test "two planes agree just when the model's angle rounds to at most 15" {
   }
 }
 
+test "a reversed strike passes unnoticed just on a nearly level or vertical bed" {
+  plane = Plane { strike: 30, dip: each(0..=90) }
+  expect plane.reversed().agrees_with(plane) == (plane.dip <= 7 or plane.dip >= 83)
+}
+
 test "counting by ranges of strike gives what comparing each reading would, for any two dips" {
   for other_dip in 0..=90 {
     // Some strikes are missing and some repeat, so that a range in the wrong place is noticed.
