@@ -1,7 +1,7 @@
 # Notes
 
 ## Open questions about the spec
-None.
+- With `project=strike`, what should become of a near bed whose strike doesn't cross the line between its ends? The ticket says that such a crossing doesn't count, and that nothing is drawn beyond the ends, but not where the bed goes. Leaving it out would break rule 4, so it's moved square, as a level bed is. If it was measured past an end, it's still shown past that end.
 
 ## What must always hold
 1. A bearing that I convert from an azimuth to quadrant notation and back is the same azimuth, and the two notations that are stored for my strike agree.
@@ -18,6 +18,8 @@ None.
 12. Every measurement is in exactly one outcrop. Where that has a mean, my reading is either counted in it or listed as a stray, never both.
 13. The order in which readings were recorded never changes a mean.
 14. Rules 1 to 3 hold for a mean too.
+15. A bed whose `moved` is `strike` lands on its own line of strike, whichever way the section runs.
+16. Carrying a bed never changes its strike, its dip, its apparent dip or the end that it dips toward.
 
 ## Other rules
 - Each season has its own notebook.
@@ -28,7 +30,7 @@ None.
 - The cardinal points are stored as N0E, N90E, S0E and N90W, however they were written.
 - A section's trend is rounded to a tenth of a degree, and its apparent dips are worked out from that trend and rounded likewise. So two whole-metre points along any strike can give zero. On a line close to strike, the rounding moves the answer by up to 0.3° for a dip of 80, 0.6° for 85 and 2.9° for 89, and a vertical bed can show 0 in place of 90. A compass's own error is larger.
 - A vertical bed has an apparent dip of 90, except on a section along its strike, where it's 0.
-- A bed is nearby if it's within 100 m of the section line, unless the request gives another distance. Nearness is measured to the line between the two points, so a bed just past either end counts. Its `along` is then negative, or more than the length.
+- A bed is nearby if it's within 100 m of the section line, unless the request gives another distance. Nearness is measured to the line between the two points, so a bed just past either end counts. Its `along` is then negative, or more than the length, unless it's carried along its strike.
 - A section takes no account of height, and isn't saved.
 - Outcrops' names are matched ignoring case in any alphabet, any kind of space around them, and whether an accented letter was typed as one character or two. Accents and the spaces inside a name count. An outcrop shows its oldest measurement's name just as it was typed.
 - A corrected measurement keeps its age, so it keeps its turn in every list.
@@ -38,7 +40,11 @@ None.
 - A mean that rounds to level takes the central reading's strike. One that rounds to vertical takes whichever of its two strikes is nearer that.
 - Every reading counts once, whoever recorded it. A lone reading is its outcrop's mean.
 - In a section by outcrop, a mean's apparent dip comes from its rounded strike and dip. A disputed reading keeps its own name and place. Beds that are equally far along the line are oldest first, a mean going by its outcrop's oldest measurement.
-- `by` has to be exactly `outcrop`. An empty one gets 400.
+- `by` has to be exactly `outcrop`, and `project` exactly `strike`. An empty one gets 400.
+- With `project=strike`, nearness still goes by where a bed was measured. A far bed isn't shown even if its strike crosses the line, and a near one is carried however far away its crossing is.
+- A crossing is worked out from the line's two points, and not its rounded trend. Whether it's between the ends is decided before it's rounded to a tenth of a metre.
+- A bed whose strike runs exactly along the line has no one crossing, so it's moved square, even if it's on the line. So is a mean that rounds to level.
+- With `project=strike`, beds that show the same `along` are oldest first, however they were moved.
 - Enrolling someone who already has a password sends no mail. Enrolling someone who hasn't chosen one sends a new invitation, and ends the old one.
 - An invitation lasts a week, and a reset code an hour. Each works once, and using it ends that person's sessions. Nobody is sent another by `/forgot` while they have an unused one that is under ten minutes old.
 - `/forgot` sends someone who hasn't chosen a password a new invitation, for another week. Once theirs has expired it sends nothing, and the leader has to enrol them again.
