@@ -1,6 +1,7 @@
 // Points and lines on a map's grid.
 part grid_proofs
 
+import ./compass { Azimuth }
 import ./dips { Degrees, Trend }
 
 // In metres. The range is wide enough for any grid, even one that puts its zone's number in front.
@@ -108,4 +109,52 @@ pub fn Line.is_near(self, point: Point, distance: Distance) -> Bool {
 
   offset = i128(course.cross(from_start))
   offset * offset <= i128(distance * distance) * i128(length_squared)
+}
+
+// A strike's direction, in whole numbers so that the rest of the arithmetic is exact. It's fine
+// enough to stray by under a micrometre across the whole grid.
+const heading_scale = 1_000_000_000_000_000
+type HeadingPart = Int where -heading_scale <= it <= heading_scale
+data Heading { east: HeadingPart, north: HeadingPart }
+
+// A line of strike runs both ways, so opposite strikes share a heading.
+fn Heading.new(strike: Azimuth) -> Heading {
+  // Only these can pass exactly through a second grid point, so they aren't left to rounding.
+  match strike % 180 {
+    0 => Heading { east: 0, north: 1 }
+    45 => Heading { east: 1, north: 1 }
+    90 => Heading { east: 1, north: 0 }
+    135 => Heading { east: 1, north: -1 }
+    else => {
+      angle = F64(strike % 180).to_radians()
+      Heading { east: heading_part(angle.sin()), north: heading_part(angle.cos()) }
+    }
+  }
+}
+
+fn heading_part(sine: F64) -> HeadingPart {
+  scaled = (sine * F64(heading_scale)).round()
+  scaled.to_int(-heading_scale, heading_scale) else panic("a sine is from -1 to 1")
+}
+
+// This is positive if `other` turns to the right.
+fn Heading.cross(self, other: Step) -> i128 {
+  i128(@north) * i128(other.east) - i128(@east) * i128(other.north)
+}
+
+// The place that's `part / whole` of the way from a line's start to its end.
+data Fraction { part: i128, whole: i128 }
+
+fn Line.meeting(self, point: Point, heading: Heading) -> Fraction? {
+  (part, whole) = (heading.cross(step(@start, point)), heading.cross(step(@start, @end)))
+  if whole > 0 and 0 <= part <= whole { return Fraction { part, whole } }
+  if whole < 0 and whole <= part <= 0 { return Fraction { part: -part, whole: -whole } }
+  none
+}
+
+// Returns how far along this line it's crossed by the line of strike through `point`. That's none
+// if they're parallel, or cross beyond an end.
+pub fn Line.crossing(self, point: Point, strike: Azimuth) -> F64? {
+  Fraction { part, whole } = try @meeting(point, Heading(strike))
+  F64(part) * @length() / F64(whole)
 }
