@@ -42,8 +42,10 @@ fn ask_everything(person: TestClient, ids: Ids, adds: Bool) -> List<Text> {
     "{season}/section?start=0,0&end=9,9",
     "{season}/section?start=0,0&end=0,0",
     "{season}/section?start=0,0&end=9,9&by=outcrop",
+    "{season}/section?start=0,0&end=9,9&project=strike",
     "{season}/section.svg?start=0,0&end=9,9",
     "{season}/section.svg?start=0,0&end=9,9&by=outcrop",
+    "{season}/section.svg?start=0,0&end=9,9&by=outcrop&project=strike",
     "{season}/notebook.csv",
     "{season}/outcrops.csv",
     measurement,

@@ -12,6 +12,13 @@ pub data Point { easting: Coordinate, northing: Coordinate }
 // In metres. The limit is more than the distance between any two points.
 pub type Distance = Int where 0 <= it <= 300_000_000
 
+// A length as it's shown, to a tenth of a metre.
+pub type Metres = Decimal(1)
+
+pub fn metres(length: F64) -> Metres {
+  Metres.from_float(length, :half_even) else panic("a length on the grid is finite")
+}
+
 pub data Line { start: Point, end: Point } where start != end
 
 // The step from one point to another, in metres.

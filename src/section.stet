@@ -1,7 +1,7 @@
 // A cross-section: a line on the map, and the beds that were measured near it.
 import ./compass { Bearing }
 import ./dips { AcuteAngle, Dip, LineEnd }
-import ./grid { Distance, Line, Point, Position }
+import ./grid { Distance, Line, Point, Position, metres }
 import ./outcrop { Member, Outcrop }
 import ./planes { Plane }
 import ./state { Reading, State }
@@ -18,7 +18,9 @@ pub data Bed {
   outcrop: Text,
   strike: Bearing,
   dip: Dip,
+  place: Point,
   position: Position,
+  crossing: F64? = none,  // how far along the line it lands, if it's carried along its strike
   apparent_dip: AcuteAngle,
   dips_toward: LineEnd?,
 }
@@ -39,14 +41,24 @@ fn Bed.new(
     outcrop: name,
     strike,
     dip,
+    place,
     position: line.position_of(place),
     apparent_dip: dips.apparent_dip(strike.azimuth, dip, trend),
     dips_toward: dips.dips_toward(strike.azimuth, dip, trend),
   }
 }
 
+// How far along the line the bed is shown. One that isn't carried along its strike is moved square.
+pub fn Bed.along(self) -> F64 { @crossing else @position.along }
+
 // The beds are in order along the line.
-pub data Section { line: Line, within: Distance, is_by_outcrop: Bool, beds: List<Bed> }
+pub data Section {
+  line: Line,
+  within: Distance,
+  is_by_outcrop: Bool,
+  is_along_strike: Bool = false,
+  beds: List<Bed>,
+}
 
 pub fn cut(state: State, season: Str, line: Line, within: Distance) -> Section {
   claim result.line == line and result.within == within
@@ -136,6 +148,19 @@ fn near_beds(found: Outcrop, line: Line, within: Distance) -> List<Bed> {
       line,
     ),
   ]
+}
+
+// Carries each bed along its strike to the line. One that can't get there is still near the line,
+// so it's kept.
+pub fn Section.along_strike(self) -> Section {
+  var beds = @beds.map(bed => bed.carried_to(@line))
+  beds.sort_by(bed => (metres(bed.along()), bed.measurement_id[..]))
+  Section { ..self, is_along_strike: true, beds }
+}
+
+fn Bed.carried_to(self, line: Line) -> Bed {
+  // A level bed has no real strike.
+  Bed { ..self, crossing: if @dip == 0 { none } else { line.crossing(@place, @strike.azimuth) } }
 }
 
 pub spec fn has_near_bed(state: State, season: Str, id: Str, line: Line, within: Distance) -> Bool {

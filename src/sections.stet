@@ -7,7 +7,7 @@ import ./access
 import ./bearings { BearingView }
 import ./dips { Degrees, LineEnd, Trend }
 import ./drawing
-import ./grid { Coordinate, Distance, Line, Point }
+import ./grid { Coordinate, Distance, Line, Metres, Point, metres }
 import ./section { Bed, Section }
 import ./state { database, State }
 
@@ -35,8 +35,15 @@ SentPoint is FromText {
 }
 
 pub type Grouping = outcrop
+pub type Projection = strike
 
-pub data WantedSection { start: SentPoint, end: SentPoint, within: Distance = 100, by: Grouping? }
+pub data WantedSection {
+  start: SentPoint,
+  end: SentPoint,
+  within: Distance = 100,
+  by: Grouping?,
+  project: Projection?,
+}
 
 pub WantedSection is http.Query { null_is_none = false }
 
@@ -59,21 +66,25 @@ pub fn cut_for(
   wanted: WantedSection,
 ) -> Section {
   access.check_may_open(state, season, caller.id, caller.role)
-  match wanted.by {
+  square = match wanted.by {
     none => section.cut(state, season, wanted.line(), wanted.within)
     some(:outcrop) => section.cut_by_outcrop(state, season, wanted.line(), wanted.within)
   }
-}
 
-pub type Metres = Decimal(1)
-
-fn metres(length: F64) -> Metres {
-  Metres.from_float(length, :half_even) else panic("a length on the grid is finite")
+  match wanted.project {
+    none => square
+    some(:strike) => square.along_strike()
+  }
 }
 
 pub data SectionView is Json { trend: Trend, length: Metres, within: Int, beds: List<BedView> }
 
-// Only a section by outcrop has `readings` and `disputed`. An outer none leaves a field out.
+// How a bed got from its place to the line.
+pub type Moved = strike | square
+pub Moved is Json
+
+// Only a section by outcrop has `readings` and `disputed`, and only one along strike has `moved`.
+// An outer none leaves a field out.
 pub data BedView {
   measurement_id: Text?,
   outcrop: Text,
@@ -85,21 +96,23 @@ pub data BedView {
   dips_toward: LineEnd?,
   readings: Int??,
   disputed: Bool??,
+  moved: Moved??,
 }
 
 BedView is Json { writes_null = true }
 
-fn BedView.new(bed: Bed) -> BedView {
+fn BedView.new(bed: Bed, is_along_strike: Bool) -> BedView {
   (readings, disputed): (Int??, Bool??) = match bed.kind {
     :reading => (none, none)
     :mean(count) => (some(some(count)), some(some(false)))
     :disputed => (some(some(1)), some(some(true)))
   }
 
+  moved: Moved = if bed.crossing is none { :square } else { :strike }
   BedView {
     measurement_id: if bed.kind is :mean(_) { none } else { bed.measurement_id },
     outcrop: bed.outcrop,
-    along: metres(bed.position.along),
+    along: metres(bed.along()),
     offset: metres(bed.position.offset),
     strike: BearingView(bed.strike),
     dip: bed.dip,
@@ -107,6 +120,7 @@ fn BedView.new(bed: Bed) -> BedView {
     dips_toward: bed.dips_toward,
     readings,
     disputed,
+    moved: if is_along_strike { some(some(moved)) } else { none },
   }
 }
 
@@ -178,8 +192,8 @@ pub fn view_for(
     }
   }
 
-  Section { line, within, beds, .. } = cut_for(caller, state, season, wanted)
-  views = beds.map(bed => BedView(bed))
+  Section { line, within, is_along_strike, beds, .. } = cut_for(caller, state, season, wanted)
+  views = beds.map(bed => BedView(bed, is_along_strike))
 
   // Without this step, the proof needs a long search.
   prove if wanted.by is none {
