@@ -14,7 +14,7 @@ const map_reach = 110.0  // how far the map extends on each side of the line
 const ground_y = 400.0   // where the line is in the section
 const max_label_chars = 20
 
-// The map and the section share one scale, so that a bed is directly below its symbol.
+// The map and the section share one scale, so that a bed is directly below where it meets the line.
 data Scale { pixels_per_metre: F64, start_x: F64 }
 
 fn Scale.new(section: Section) -> Scale {
@@ -39,23 +39,25 @@ pub fn draw(section: Section) -> Html {
   (line, scale) = (section.line, Scale(section))
   (start_x, end_x) = (scale.x(0.0), scale.x(line.length()))
   north = 90.0 - F64(line.trend())  // clockwise from the top of the picture
+  ties = section.beds.filter_map(bed => tie_to_crossing(bed, scale))
   symbols = section.beds.map(bed => map_symbol(bed, scale, north))
   traces = section.beds.map(bed => bed_trace(bed, scale))
   height = if section.is_by_outcrop { by_outcrop_height } else { plain_height }
   subject = if section.is_by_outcrop { ", showing outcrop means" } else { "" }
+  projection = if section.is_along_strike { ", projected along strike where possible" } else { "" }
   key: Html = if section.is_by_outcrop { key_to_labels() } else { "" }
   """
     <svg xmlns="http://www.w3.org/2000/svg" viewBox="0 0 {width} {height}" font-family="sans-serif" font-size="12">
     <rect width="{width}" height="{height}" fill="white"/>
     <text x="20" y="28" font-size="16">Section from A ({label(line.start)}) to B ({label(line.end)}){subject}</text>
-    <text x="20" y="48">Trend {line.trend().text()}°, length {line.length().to_fixed(0)} m, beds within {section.within} m</text>
+    <text x="20" y="48">Trend {line.trend().text()}°, length {line.length().to_fixed(0)} m, beds within {section.within} m{projection}</text>
     <g transform="translate({width - 40.0} 45) rotate({north.to_fixed(1)})">
     <path d="M0 -16 l6 30 l-6 -6 l-6 6 z"/><text y="-20" text-anchor="middle">N</text></g>
     <text x="20" y="75" font-weight="bold">Map, with true dips</text>
     <text x="20" y="{ground_y - 45.0}" font-weight="bold">Section, with apparent dips</text>
     {section_line(start_x, end_x, map_y)}
     {section_line(start_x, end_x, ground_y)}
-    {symbols}
+    {ties}{symbols}
     {traces}{key}
     </svg>
     """
@@ -75,6 +77,16 @@ fn section_line(start_x: Str, end_x: Str, y: F64) -> Html {
     <g font-size="16" fill="#666"><text x="{start_x}" y="{y - 6.0}" text-anchor="end">A</text>
     <text x="{end_x}" y="{y - 6.0}">B</text></g>
     """
+}
+
+// The dashed line from a carried bed's symbol to where it lands.
+fn tie_to_crossing(bed: Bed, scale: Scale) -> Html? {
+  (from_x, from_y) = (scale.x(bed.position.along), scale.y(bed.position.offset))
+  to_x = scale.x(try bed.crossing)
+  tie: Html = """
+    <line x1="{from_x}" y1="{from_y}" x2="{to_x}" y2="{map_y}" stroke="#666" stroke-width="0.75" stroke-dasharray="4 3"/>
+    """
+  tie
 }
 
 // Before it's turned, the strike points up, so the right-hand rule puts the dip's tick on the
@@ -100,7 +112,7 @@ fn bed_trace(bed: Bed, scale: Scale) -> Html {
   turn = if bed.dips_toward == :start { 180 - bed.apparent_dip } else { bed.apparent_dip }
   shape = if bed.apparent_dip == 0 { "M-22 0 h44" } else { "M0 0 h44" }
   """
-    <g transform="translate({scale.x(bed.position.along)} {ground_y})">
+    <g transform="translate({scale.x(bed.along())} {ground_y})">
     <path d="{shape}" transform="rotate({turn.text()})" stroke="#a0421c" stroke-width="2.5"/><circle r="2.5"/>
     <text transform="translate(4 52) rotate(-90)" text-anchor="end">{bed_label(bed)}</text>
     <text transform="translate(4 -7) rotate(-90)">{bed.apparent_dip.text()}°</text></g>

@@ -4,7 +4,7 @@ import ./grid { Coordinate, Distance, Line }
 import ./plot { Mark, Spot, Stroke, number, read_plot }
 import ./state { Measurement, Name, Reading, State }
 
-fn draw_beds(line: Line, within: Distance, readings: [Reading]) -> Text {
+fn cut_beds(line: Line, within: Distance, readings: [Reading]) -> Section {
   var notebook = State {}
   for id, reading in readings {
     notebook.measurements.insert(("spring", "{id}"), Measurement {
@@ -15,7 +15,11 @@ fn draw_beds(line: Line, within: Distance, readings: [Reading]) -> Text {
     })
   }
 
-  draw(section.cut(notebook, "spring", line, within)).text()
+  section.cut(notebook, "spring", line, within)
+}
+
+fn draw_beds(line: Line, within: Distance, readings: [Reading]) -> Text {
+  draw(cut_beds(line, within, readings)).text()
 }
 
 // Draws a line that runs 800 m east, with one bed 200 m along it and 50 m to its north. That fills
@@ -129,6 +133,43 @@ fn check_trace(trace: Mark, reading: Reading, trend: F64) {
   heading = if plunge >= 0.0 { 90.0 + plunge } else { 270.0 + plunge }
   expect is_same_way(stroke.heading(), if reading.dip == 0 { 90.0 } else { heading })
   expect (number(trace.labels[1].text.trim_suffix("°")) - plunge.abs()).abs() <= 0.15
+}
+
+test "on a line in any direction, a dashed line runs along strike from a symbol to above its trace" {
+  east = each(-500, -320, -90, 0, 150, 500)
+  north = each(-500, -210, 0, 40, 380, 500)
+  if (east, north) == (0, 0) { return }
+  line = Line {
+    start: Point { easting: -east, northing: -north },
+    end: Point { easting: east, northing: north },
+  }
+
+  square = read_plot(draw_beds(line, 1_000, scattered))
+  picture = read_plot(draw(cut_beds(line, 1_000, scattered).along_strike()).text())
+  [on_map, in_section] = picture.lines else panic("the line is drawn twice")
+  expect picture.lines == square.lines and picture.marks.size == square.marks.size
+
+  var carried = 0
+  for reading in scattered {
+    symbol = labelled(picture.marks, "{reading.dip}")
+    expect symbol == labelled(square.marks, "{reading.dip}")
+    trace = labelled(picture.marks, reading.outcrop)
+    check_trace(trace, reading, bearing(line.start, line.end))
+    tie = picture.dashed.first_where(dashed => dashed.from == symbol.at) else {
+      expect reading.dip == 0 or line.crossing(reading.place, reading.strike.azimuth) is none
+      expect trace == labelled(square.marks, reading.outcrop)
+      continue
+    }
+
+    carried += 1
+    expect tie.to.y == on_map.from.y and on_map.from.x <= tie.to.x <= on_map.to.x
+    expect trace.at == Spot { x: tie.to.x, y: in_section.from.y }
+    pixels_off_strike =
+      tie.length() * (tie.heading() - symbol.strokes[0].heading()).to_radians().sin()
+    expect pixels_off_strike.abs() < 0.5
+  }
+
+  expect picture.dashed.size == carried
 }
 
 test "a bed that's far past either end of the line is still in the picture" {

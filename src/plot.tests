@@ -17,7 +17,12 @@ pub data Label { at: Spot, text: Text }
 // A group that's been moved into place, and the straight strokes and the labels in it.
 pub data Mark { at: Spot, strokes: List<Stroke> = [], labels: List<Label> = [] }
 
-pub data Plot { lines: List<Stroke> = [], marks: List<Mark> = [], labels: List<Label> = [] }
+pub data Plot {
+  lines: List<Stroke> = [],
+  dashed: List<Stroke> = [],
+  marks: List<Mark> = [],
+  labels: List<Label> = [],
+}
 
 // Where an element's own origin is, and how far it's turned clockwise, in radians.
 data Frame { origin: Spot = Spot { x: 0.0, y: 0.0 }, turn: F64 = 0.0 }
@@ -80,10 +85,9 @@ pub fn read_plot(svg: Str) -> Plot {
           (group, mark) = (frame, Mark { at: frame.origin })
         } else if tag.name == "line" {
           from = frame.place(attribute(tag, "x1"), attribute(tag, "y1"))
-          plot.lines.push(Stroke {
-            from,
-            to: frame.place(attribute(tag, "x2"), attribute(tag, "y2")),
-          })
+          line = Stroke { from, to: frame.place(attribute(tag, "x2"), attribute(tag, "y2")) }
+          is_solid = tag.get("stroke-dasharray") is none
+          if is_solid { plot.lines.push(line) } else { plot.dashed.push(line) }
         } else if tag.name == "text" {
           label_at = frame.place(attribute(tag, "x"), attribute(tag, "y"))
         } else if tag.get("d") is some(path) and edit mark is some(open) {

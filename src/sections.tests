@@ -4,7 +4,7 @@ import ./course {
   id_of, log_in, measure, measure_hinge, measure_mill_quarry, start_season, student, with_server,
 }
 import ./dips { Dip }
-import ./plot { read_plot }
+import ./plot { Spot, read_plot }
 
 // One line for each bed, with its outcrop, position, apparent dip and direction.
 fn beds_in(reply: Reply) -> List<Text> {
@@ -436,6 +436,38 @@ test "a near bed whose strike misses the line is moved square, and a far one is 
       "Glancing 672.9 strike",
       "Crosses at 1001 971.0 square",
     ]
+  })
+}
+
+// A spot in a drawing past the quarry, as metres along the line and to its right. The line takes
+// 800 pixels.
+fn on_the_ground(spot: Spot) -> Text {
+  "{((spot.x - 80.0) / 0.8).to_fixed(0)},{((spot.y - 190.0) / 0.8).to_fixed(0)}"
+}
+
+test "a drawing along strike says so, and ties each carried bed's symbol to its crossing"
+    with scenarios {
+  with_season((leader, spring) => {
+    by = each("", "&by=outcrop")
+    measure_ridge_ford_and_barn(leader, spring)
+    _ = measure(leader, spring, "Flat", 412_700, 5_631_250, strike: 30, dip: 0)
+    _ = measure(leader, spring, "Wall", 412_700, 5_631_250, strike: 30, dip: 90)
+    picture = read_plot(leader.get("{spring}/section.svg?{along_strike}{by}").body)
+    expect picture.labels.any(label => label.text.contains("projected along strike"))
+
+    // The first mark is the north arrow.
+    (symbols, traces) = (picture.marks[1..6], picture.marks[6..])
+    expect symbols.map(symbol => on_the_ground(symbol.at))
+      == ["490,-90", "560,-60", "420,80", "700,-50", "700,-50"]
+    expect picture.dashed.map(tie => "{on_the_ground(tie.from)} to {on_the_ground(tie.to)}")
+      == ["490,-90 to 490,0", "560,-60 to 500,0", "420,80 to 500,0", "700,-50 to 671,0"]
+    expect traces.map(trace => trace.labels[0].text.trim_suffix(" (1)"))
+      == ["Barn", "Ridge", "Ford", "Wall", "Flat"]
+    expect traces.map(trace => trace.at.x)
+      == picture.dashed.map(tie => tie.to.x) + [symbols[4].at.x]
+
+    plain = leader.get("{spring}/section.svg?{past_the_quarry}{by}")
+    expect read_plot(plain.body).dashed.is_empty() and not plain.contains("projected")
   })
 }
 
