@@ -65,13 +65,26 @@ const bed_fields: [Str; 8] = [
   "measurement_id", "outcrop", "along", "offset", "strike.azimuth", "dip", "readings", "disputed",
 ]
 
+// A bed in the section. Its `age` is the path of its oldest measurement, and `shown` has its
+// `bed_fields`.
+data ModelBed { east: Int, north: Int, attitude: Attitude, age: Text, shown: Text }
+
+// Where it lands when it's carried along strike, in tenths of a metre, and how it's moved there.
+fn ModelBed.landing(self) -> (Int, Text) {
+  (strike, dip) = @attitude
+  crossing = F64(@east + 100) - F64(@north) * F64(strike).to_radians().tan()
+  is_carried = dip != 0 and strike % 180 != 90 and 0.0 <= crossing <= 200.0
+  if not is_carried { return ((@east + 100) * 10, "square") }
+  ((crossing * 10.0).round().to_int() else panic("it's finite"), "strike")
+}
+
 // The section runs east from 100 m west of the origin, and takes in 20 m on each side.
 fn check_replies(leader: TestClient, season: Str, rows: [Row]) {
   (listed, groups) = (leader.get("{season}/outcrops"), model_outcrops(rows))
   sheet = csv.rows(leader.get("{season}/outcrops.csv").body, ',')
   expect listed.int_at("outcrops.size") == groups.size and sheet.size == 1 + groups.size
 
-  var beds = List<(Int, Text, Text)>()
+  var beds = List<ModelBed>()
   for i, group in groups {
     (at, name) = ("outcrops.{i}", group[0].seen.name.text)
     east = rounded_average(group.map(row => row.seen.place().0))
@@ -87,7 +100,9 @@ fn check_replies(leader: TestClient, season: Str, rows: [Row]) {
       for Row { path, seen, .. } in group {
         ((x, y), (strike, dip)) = (seen.place(), seen.attitude())
         bed = "{id_of(path)}|{seen.name.text}|{x + 100}.0|{-y}.0|{strike}|{dip}|1|true"
-        if y.abs() <= 20 { beds.push((x, path, bed)) }
+        if y.abs() <= 20 {
+          beds.push(ModelBed { east: x, north: y, attitude: (strike, dip), age: path, shown: bed })
+        }
       }
 
       continue
@@ -111,11 +126,22 @@ fn check_replies(leader: TestClient, season: Str, rows: [Row]) {
     expect sheet[1 + i].join("|")
       == "{name}|{east}|{north}|{group.size}|{strays.size}|{along}|{dip}|{down}"
     bed = "null|{name}|{east + 100}.0|{-north}.0|{strike}|{dip}|{group.size - strays.size}|false"
-    if north.abs() <= 20 { beds.push((east, group[0].path, bed)) }
+    if north.abs() <= 20 {
+      beds.push(ModelBed { east, north, attitude: (strike, dip), age: group[0].path, shown: bed })
+    }
   }
 
-  section = leader.get("{season}/section?start=-100,0&end=100,0&within=20&by=outcrop")
-  expect lines_at(section, "beds", bed_fields) == beds.sorted().map(bed => bed.2)
+  section = "{season}/section?start=-100,0&end=100,0&within=20&by=outcrop"
+  beds.sort_by(bed => (bed.east, bed.age[..]))
+  expect lines_at(leader.get(section), "beds", bed_fields) == beds.map(bed => bed.shown)
+
+  beds.sort_by(bed => (bed.landing().0, bed.age[..]))
+  carried = leader.get("{section}&project=strike")
+  expect lines_at(carried, "beds", ["along", "moved", "offset", "strike.azimuth", "dip"])
+    == beds.map(bed => {
+      ((tenths, moved), (strike, dip)) = (bed.landing(), bed.attitude)
+      "{tenths / 10}.{tenths % 10}|{moved}|{-bed.north}.0|{strike}|{dip}"
+    })
 }
 
 type Change = record(Seen) | record_as_leader(Seen) | correct(Few, Seen) | delete(Few)

@@ -95,12 +95,21 @@ fn float_at(reply: Reply, path: Str) -> F64 {
 
 fn is_to_a_tenth(shown: F64, exact: F64) -> Bool { (shown - exact).abs() <= 0.050001 }
 
+// On a grid this small, a strike that's nearly parallel or nearly meets an end does so exactly.
+fn model_crossing(bed: ModelBed, along: F64, offset: F64, heading: F64, length: F64) -> F64? {
+  turn = F64(bed.strike).to_radians() - heading
+  if bed.dip == 0 or turn.sin().abs() < 1e-9 { return none }
+  crossing = along - offset / turn.tan()
+  if -1e-8 <= crossing <= length + 1e-8 { crossing } else { none }
+}
+
 // The model uses angles where the code uses products, and tangents where it uses sines.
 fn check_section(person: TestClient, season: Str, beds: [ModelBed], line: ModelLine) {
   ModelLine { x, y, east, north, within } = line
-  reply = person.get("{season}/section?start={x},{y}&end={x + east},{y + north}&within={within}")
+  path = "{season}/section?start={x},{y}&end={x + east},{y + north}&within={within}"
+  (reply, carried) = (person.get(path), person.get("{path}&project=strike"))
   if (east, north) == (0, 0) {
-    expect reply.status() == 400
+    expect reply.status() == 400 and carried.status() == 400
     return
   }
 
@@ -111,6 +120,14 @@ fn check_section(person: TestClient, season: Str, beds: [ModelBed], line: ModelL
 
   shown = List.filled_by(reply.int_at("beds.size"), i => reply.text_at("beds.{i}.outcrop"))
   expect List.filled_by(shown.size, i => float_at(reply, "beds.{i}.along")).is_sorted()
+  landed = List.filled_by(carried.int_at("beds.size"), i => carried.text_at("beds.{i}.outcrop"))
+  expect landed.sorted() == shown.sorted()
+  expect List
+    .filled_by(landed.size, i => {
+      (float_at(carried, "beds.{i}.along"), plot.number(landed[i].trim_prefix("Bed ")))
+    })
+    .is_sorted()
+
   var near_count = 0
   for number, bed in beds {
     range = F64(bed.x - x).hypot(F64(bed.y - y))
@@ -133,6 +150,14 @@ fn check_section(person: TestClient, season: Str, beds: [ModelBed], line: ModelL
     lower_end = if slope > 0.0 { `"end"` } else { `"start"` }
     expect reply.json_at("{at}.dips_toward")
       == if apparent == 0.0 or apparent == 90.0 { "null" } else { lower_end }
+
+    to = "beds.{landed.find("Bed {number}") else panic("bed {number} is missing")}"
+    crossing = model_crossing(bed, along, offset, heading, length)
+    expect is_to_a_tenth(float_at(carried, "{to}.along"), crossing else along)
+    expect carried.text_at("{to}.moved") == if crossing is none { "square" } else { "strike" }
+    for field in ["measurement_id", "offset", "strike", "dip", "apparent_dip", "dips_toward"] {
+      expect carried.json_at("{to}.{field}") == reply.json_at("{at}.{field}")
+    }
   }
 
   expect shown.size == near_count
@@ -168,6 +193,15 @@ test "a fan of sections through scattered beds agrees with the model" with scena
   }
 
   check_sections(beds, lines)
+}
+
+test "strikes that run along a line or through its ends agree with the model" with scenarios {
+  (east, north) = each((20, 0), (0, -20), (-20, 20), (20, 20), (20, -10))
+  beds = List.filled_by(200, i => {
+    ModelBed { x: i % 5 * 10 - 20, y: i / 5 % 5 * 10 - 20, strike: i / 25 * 45, dip: 30 }
+  })
+
+  check_sections(beds, [ModelLine { x: 0, y: 0, east, north, within: 15 }])
 }
 
 test "a section needs two different points, in a notebook that's open to the caller"
