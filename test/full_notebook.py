@@ -11,11 +11,13 @@ import json
 import math
 import os
 import subprocess
+import time
 from concurrent.futures import ThreadPoolExecutor
 from xml.etree import ElementTree
 
 MAX_MEASUREMENTS = 20_000
 MAX_PHOTO_BYTES = 32 << 20
+MAX_SECONDS = 5
 WRITERS = 16
 MEMORY = "1G"  # the notebook takes 400 MB of it, so there's no room for a reply of that size
 ROCK = "\N{ROCK}"  # four bytes, the most that a character can take
@@ -58,6 +60,14 @@ class Client:
     def get(self, path):
         return self.call("GET", path, 200)
 
+    def timed_get(self, path):
+        start = time.monotonic()
+        contents = self.get(path)
+        seconds = time.monotonic() - start
+        print(f"{seconds:.2f} s for {path.split('/')[-1]}")
+        assert seconds < MAX_SECONDS, (path, seconds)
+        return contents
+
     def post(self, path, value, status=201):
         headers = {"content-type": "application/json"}
         return json.loads(self.call("POST", path, status, json.dumps(value), headers))
@@ -96,6 +106,30 @@ def check_section(client, season):
 
     picture = ElementTree.fromstring(client.get(f"{season}/section.svg?{line}"))
     assert len(picture.findall(".//{*}circle")) == MAX_MEASUREMENTS
+
+
+def landing(number):
+    """How far along the line a reading lands when it's carried along strike, and how it's moved."""
+    bed = reading(number)
+    crossing = number - bed["northing"] * math.tan(math.radians(bed["strike"]))
+    is_between_ends = -1e-9 <= crossing <= MAX_MEASUREMENTS + 1e-9
+    if bed["dip"] == 0 or bed["strike"] % 180 == 90 or not is_between_ends:
+        return number, "square"
+    return round(crossing, 1), "strike"
+
+
+def check_section_along_strike(client, season):
+    line = f"start=0,0&end={MAX_MEASUREMENTS},0"
+    square = json.loads(client.get(f"{season}/section?{line}"))["beds"]
+    expected = [bed | dict(zip(("along", "moved"), landing(n))) for n, bed in enumerate(square)]
+    expected.sort(key=lambda bed: (bed["along"], bed["measurement_id"]))
+    beds = json.loads(client.timed_get(f"{season}/section?{line}&project=strike"))["beds"]
+    assert beds == expected
+
+    picture = ElementTree.fromstring(client.timed_get(f"{season}/section.svg?{line}&project=strike"))
+    assert len(picture.findall(".//{*}circle")) == MAX_MEASUREMENTS
+    dashed = picture.findall(".//{*}line[@stroke-dasharray]")
+    assert len(dashed) == sum(bed["moved"] == "strike" for bed in beds)
 
 
 def check_outcrops(client, season):
@@ -176,6 +210,7 @@ def main():
         client = Client(token)
         assert client.get(f"{photos}/{photo_id}") == photo
         check_section(client, season)
+        check_section_along_strike(client, season)
         check_outcrops(client, season)
         check_sheet(token, season, ids[-1])
 

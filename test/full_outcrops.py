@@ -1,5 +1,5 @@
 #!/usr/bin/env python3
-"""Times the four requests by outcrop on full notebooks of the shapes that are hardest for them."""
+"""Times the requests by outcrop on full notebooks of the shapes that are hardest for them."""
 import csv
 import http.client
 import io
@@ -98,6 +98,12 @@ def check(token, shape, outcrop_count, bed_count, strays):
     assert sum(bed["readings"] for bed in beds) == MAX_MEASUREMENTS - strays
     picture = ElementTree.fromstring(client.timed_get(f"{season}/section.svg?{LINE}"))
     assert len(picture.findall(".//{*}circle")) == bed_count
+
+    carried = json.loads(client.timed_get(f"{season}/section?{LINE}&project=strike"))["beds"]
+    assert len(carried) == bed_count
+    picture = ElementTree.fromstring(client.timed_get(f"{season}/section.svg?{LINE}&project=strike"))
+    dashed = picture.findall(".//{*}line[@stroke-dasharray]")
+    assert len(dashed) == sum(bed["moved"] == "strike" for bed in carried)
 
     sheet = client.timed_get(f"{season}/outcrops.csv").decode("utf-8-sig")
     rows = list(csv.DictReader(io.StringIO(sheet, newline="")))
