@@ -153,6 +153,14 @@ fn Heading.cross(self, other: Step) -> i128 {
 data Fraction { part: i128, whole: i128 }
 
 fn Line.meeting(self, point: Point, heading: Heading) -> Fraction? {
+  claim if result is some(found) { @meets_at(point, heading, found.part, found.whole) }
+
+  // It finds any such place, unless they're parallel, when there's no one place to find.
+  claim if @is_parallel_to(heading) { result is none }
+  claim if result is none and not @is_parallel_to(heading) {
+    every part: i128, whole: i128 { not @meets_at(point, heading, part, whole) }
+  }
+
   (part, whole) = (heading.cross(step(@start, point)), heading.cross(step(@start, @end)))
   if whole > 0 and 0 <= part <= whole { return Fraction { part, whole } }
   if whole < 0 and whole <= part <= 0 { return Fraction { part: -part, whole: -whole } }

@@ -102,3 +102,30 @@ proof fn cancel(factor: Int, a: Int, b: Int) {
 
   claim (factor * a <= factor * b) == (a <= b)
 }
+
+// Whether the place that's `part / whole` of the way along the line, from its start to its end, is
+// also on the line through `point` that has this heading. The step from the point to that place is
+// multiplied by `whole`.
+spec fn Line.meets_at(self, point: Point, heading: Heading, part: i128, whole: i128) -> Bool {
+  east = (whole - part) * @start.easting + part * @end.easting - whole * point.easting
+  north = (whole - part) * @start.northing + part * @end.northing - whole * point.northing
+  0 <= part <= whole and whole > 0 and east * heading.north == north * heading.east
+}
+
+spec fn Line.is_parallel_to(self, heading: Heading) -> Bool {
+  (@end.easting - @start.easting) * heading.north
+    == (@end.northing - @start.northing) * heading.east
+}
+
+// Swapping a line's two points doesn't change whether a strike meets it, or where on the ground.
+pub proof fn meets_either_way(line: Line, point: Point, heading: Heading) {
+  claim match (
+    line.meeting(point, heading),
+    Line { start: line.end, end: line.start }.meeting(point, heading),
+  ) {
+    (some(forward), some(back)) =>
+      forward.whole == back.whole and forward.part + back.part == forward.whole
+    (none, none) => true
+    else => false
+  }
+}

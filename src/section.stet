@@ -61,7 +61,7 @@ pub data Section {
 }
 
 pub fn cut(state: State, season: Str, line: Line, within: Distance) -> Section {
-  claim result.line == line and result.within == within
+  claim result.line == line and result.within == within and not result.is_along_strike
 
   // Each of the season's measurements is in it once if it's near the line, and otherwise not at
   // all.
@@ -98,7 +98,7 @@ pub fn cut(state: State, season: Str, line: Line, within: Distance) -> Section {
 }
 
 pub fn cut_by_outcrop(state: State, season: Str, line: Line, within: Distance) -> Section {
-  claim result.line == line and result.within == within
+  claim result.line == line and result.within == within and not result.is_along_strike
   claim every bed in result.beds { bed.is_cut_by(line) }
   claim is_permutation(
     result.beds,
@@ -153,12 +153,30 @@ fn near_beds(found: Outcrop, line: Line, within: Distance) -> List<Bed> {
 // Carries each bed along its strike to the line. One that can't get there is still near the line,
 // so it's kept.
 pub fn Section.along_strike(self) -> Section {
+  claim result.line == @line and result.within == @within and result.is_along_strike
+  claim is_permutation(result.beds, @beds.map(bed => bed.carried_to(@line)))
+  claim every id: Text {
+    result.beds.count(bed => bed.measurement_id == id)
+      == @beds.count(bed => bed.measurement_id == id)
+  }
+
+  claim every bed in result.beds { bed.is_carried_to(@line) }
+  claim every i in 1..result.beds.size {
+    (before, after) = (result.beds[i - 1], result.beds[i])
+    metres(before.along()) < metres(after.along())
+      or (metres(before.along()) == metres(after.along())
+        and before.measurement_id <= after.measurement_id)
+  }
+
   var beds = @beds.map(bed => bed.carried_to(@line))
   beds.sort_by(bed => (metres(bed.along()), bed.measurement_id[..]))
   Section { ..self, is_along_strike: true, beds }
 }
 
 fn Bed.carried_to(self, line: Line) -> Bed {
+  // Nothing else changes, such as its strike, its dips or the end that it dips toward.
+  claim identical(result, Bed { ..self, crossing: result.crossing })
+
   // A level bed has no real strike.
   Bed { ..self, crossing: if @dip == 0 { none } else { line.crossing(@place, @strike.azimuth) } }
 }
@@ -167,13 +185,14 @@ pub spec fn has_near_bed(state: State, season: Str, id: Str, line: Line, within:
   state.measurements.row((season, id)) is some(row) and line.is_near(row.reading.place, within)
 }
 
-spec fn is_as_measured(bed: Bed, state: State, season: Str, line: Line) -> Bool {
+pub spec fn is_as_measured(bed: Bed, state: State, season: Str, line: Line) -> Bool {
   row = state.measurements.row((season, bed.measurement_id)) else return false
   reading = row.reading
   bed.kind == :reading
     and bed.outcrop == reading.outcrop
     and bed.strike == reading.strike
     and bed.dip == reading.dip
+    and bed.place == reading.place
     and identical(bed.position, line.position_of(reading.place))
     and bed.is_cut_by(line)
 }
@@ -181,7 +200,18 @@ spec fn is_as_measured(bed: Bed, state: State, season: Str, line: Line) -> Bool 
 spec fn Bed.shows(self, plane: Plane, place: Point, line: Line) -> Bool {
   @strike.azimuth == plane.strike
     and @dip == plane.dip
+    and @place == place
     and identical(@position, line.position_of(place))
+}
+
+// Whether it lands where its strike crosses the line, and has no crossing just if it's level or its
+// strike doesn't cross.
+pub spec fn Bed.is_carried_to(self, line: Line) -> Bool {
+  if @dip > 0 {
+    identical(@crossing, line.crossing(@place, @strike.azimuth))
+  } else {
+    @crossing is none
+  }
 }
 
 // Whether its apparent dip is worked out from its own strike and dip, and the line's trend.

@@ -65,6 +65,26 @@ pub fn cut_for(
   season: Str,
   wanted: WantedSection,
 ) -> Section {
+  claim if succeeds and wanted.line() returns line {
+    result.line == line and every bed in result.beds { bed.is_cut_by(line) }
+  }
+
+  claim if succeeds and wanted.by is none {
+    every id: Text {
+      result.beds.count(bed => bed.measurement_id == id)
+        == if section.has_near_bed(state, season, id, result.line, wanted.within) { 1 } else { 0 }
+    }
+  }
+
+  claim if succeeds and wanted.by is none {
+    every bed in result.beds { section.is_as_measured(bed, state, season, result.line) }
+  }
+
+  claim if succeeds { result.is_along_strike == (wanted.project is not none) }
+  claim if succeeds and wanted.project is not none {
+    every bed in result.beds { bed.is_carried_to(result.line) }
+  }
+
   access.check_may_open(state, season, caller.id, caller.role)
   square = match wanted.by {
     none => section.cut(state, season, wanted.line(), wanted.within)
@@ -165,13 +185,39 @@ pub fn view_for(
     }
   }
 
+  // With `project`, each lands where its recorded strike crosses the line from its recorded place,
+  // and is only moved square if it's level or there's no such crossing.
+  claim if succeeds
+      and wanted.by is none
+      and wanted.project is not none
+      and wanted.line() returns line {
+    every bed in result.beds {
+      bed.measurement_id is some(id)
+        and state.measurements.row((season, id))?.reading is some(reading)
+        and bed.offset == metres(line.position_of(reading.place).offset)
+        and if reading.dip > 0
+            and line.crossing(reading.place, reading.strike.azimuth) is some(along) {
+              bed.moved == some(some(:strike)) and bed.along == metres(along)
+            } else {
+              bed.moved == some(some(:square))
+                and bed.along == metres(line.position_of(reading.place).along)
+            }
+    }
+  }
+
+  claim if succeeds {
+    every bed in result.beds { (bed.moved is none) == (wanted.project is none) }
+  }
+
   // With `by`, it has the beds of this season's section by outcrop.
   claim if succeeds and wanted.by is not none and wanted.line() returns line {
-    beds = section.cut_by_outcrop(state, season, line, wanted.within).beds
+    square = section.cut_by_outcrop(state, season, line, wanted.within)
+    beds = if wanted.project is none { square.beds } else { square.along_strike().beds }
     result.beds.size == beds.size and every i, bed in result.beds {
       bed.strike == BearingView(beds[i].strike)
         and bed.dip == beds[i].dip
         and bed.apparent_dip == beds[i].apparent_dip
+        and bed.dips_toward == beds[i].dips_toward
     }
   }
 
