@@ -133,18 +133,19 @@ def check_section_along_strike(client, season):
 
 
 def check_outcrops(client, season):
-    """The rows' notes wouldn't fit in a request's memory. test/full_outcrops.py has the timings."""
-    outcrops = json.loads(client.get(f"{season}/outcrops"))["outcrops"]
+    """The rows' notes wouldn't fit in a request's memory. slow/full_outcrops.py has harder shapes."""
+    outcrops = json.loads(client.timed_get(f"{season}/outcrops"))["outcrops"]
     ids = [id for outcrop in outcrops for id in outcrop["measurement_ids"]]
     assert sorted(ids) == list_ids(client, season)
-    assert client.get(f"{season}/outcrops.csv").count(OUTCROP.encode()) == len(outcrops)
+    assert client.timed_get(f"{season}/outcrops.csv").count(OUTCROP.encode()) == len(outcrops)
 
-    line = f"start=0,0&end={MAX_MEASUREMENTS},0&by=outcrop"
-    beds = json.loads(client.get(f"{season}/section?{line}"))["beds"]
     strays = sum(len(outcrop["strays"]) for outcrop in outcrops)
-    assert sum(bed["readings"] for bed in beds) + strays == MAX_MEASUREMENTS
-    picture = ElementTree.fromstring(client.get(f"{season}/section.svg?{line}"))
-    assert len(picture.findall(".//{*}circle")) == len(beds)
+    for project in ("", "&project=strike"):
+        line = f"start=0,0&end={MAX_MEASUREMENTS},0&by=outcrop{project}"
+        beds = json.loads(client.timed_get(f"{season}/section?{line}"))["beds"]
+        assert sum(bed["readings"] for bed in beds) + strays == MAX_MEASUREMENTS
+        picture = ElementTree.fromstring(client.timed_get(f"{season}/section.svg?{line}"))
+        assert len(picture.findall(".//{*}circle")) == len(beds)
 
 
 def check_sheet(token, season, last_id):
