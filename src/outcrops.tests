@@ -1,3 +1,4 @@
+import csv
 import server/scenarios { TestClient, anonymous }
 import ./course {
   id_of, log_in, measure, measure_hinge, measure_mill_quarry, start_season, student, with_server,
@@ -69,6 +70,71 @@ test "names match whatever their case and surrounding spaces, and the oldest is 
 
     expect leader.put(oldest, course.reading("Rhôs FAWR", 3, 0, "30", 45)).status() == 200
     expect outcrops_in(leader, spring) == [`"Rhôs FAWR" 1 0 3`] + others
+  })
+}
+
+// Records the first name as 30/45 and 32/45, and then the second as 210/45, all at one place.
+// Returns the last measurement's path.
+fn measure_as(person: TestClient, season: Str, first: Str, second: Str) -> Text {
+  for strike in [30, 32] {
+    _ = measure(person, season, first, 412_500, 5_631_230, strike)
+  }
+
+  measure(person, season, second, 412_500, 5_631_230, strike: 210)
+}
+
+const same_names: List<(Text, Text)> = [
+  ("Kızılkaya", "KIZILKAYA"),
+  ("Işık", "IŞIK"),
+  ("İznik", "iznik"),
+  ("İznik", "I\u{307}ZNIK"),
+  ("Ford", "Ford\u{200b}"),
+  ("\u{feff}Ford", "Ford"),
+  ("Ford", "Fo\u{ad}rd"),
+  ("Ford", "Ford \u{200b} "),
+  ("Devil's Bridge", "DEVIL’S BRIDGE"),
+  ("Mill Quarry", "Mill\u{a0}Quarry"),
+  ("Mill Quarry", "Mill \u{200b} Quarry"),
+]
+
+test "a name that's typed two ways is one outcrop, so a slip is seen as a stray" with scenarios {
+  with_server(() => {
+    leader = log_in("leader")
+    for (first, second) in same_names {
+      season = start_season(leader, "Spring")
+      slip = measure_as(leader, season, first, second)
+      listed = leader.get("{season}/outcrops")
+      expect listed.int_at("outcrops.size") == 1 and listed.text_at("outcrops.0.outcrop") == first
+      expect listed.int_at("outcrops.0.mean.strike.azimuth") == 31
+      expect listed.int_at("outcrops.0.mean.dip") == 45
+      expect listed.json_at("outcrops.0.strays") == "[{stray_json(slip, "leader", true)}]"
+
+      sheet = csv.rows(leader.get("{season}/outcrops.csv").body, ',')
+      expect sheet[1..].map(row => row.join("|"))
+        == ["{first}|412500|5631230|3|1|31|N31E|45|121|S59E"]
+
+      section = leader.get("{season}/section?start=412000,5631200&end=413000,5631200&by=outcrop")
+      expect section.int_at("beds.size") == 1 and section.int_at("beds.0.readings") == 2
+      expect leader.get(slip).text_at("outcrop") == second
+    }
+  })
+}
+
+test "other accents count in a name, and so does having a space or an apostrophe" with scenarios {
+  with_server(() => {
+    leader = log_in("leader")
+    for (first, second) in [
+      ("Côte", "Cote"),
+      ("Işık", "Isik"),
+      ("Río", "Rio"),
+      ("Mill Quarry", "MillQuarry"),
+      ("Devil's Bridge", "Devils Bridge"),
+    ] {
+      season = start_season(leader, "Spring")
+      _ = measure_as(leader, season, first, second)
+      expect outcrops_in(leader, season)
+        == ["\"{first}\" 412500 5631230 2", "\"{second}\" 412500 5631230 1"]
+    }
   })
 }
 
