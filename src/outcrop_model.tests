@@ -7,11 +7,11 @@ import ./course { id_of, log_in, start_season, student, with_server }
 import ./plane_model { Attitude }
 
 // There are few of each thing, so that readings often share an outcrop and often agree.
-table Spelling | text: Str | key: Str {
-  crag         | "Crag"    | "crag"
-  crag_shouted | " CRAG "  | "crag"
-  crag_again   | "crag"    | "crag"
-  cove         | "Cove"    | "cove"
+table Spelling | text: Str                 | key: Str {
+  crag         | "Ida's Crag"              | "crag"
+  crag_shouted | " İDA’S  CRAG "           | "crag"
+  crag_again   | "ıda's\u{a0}crag\u{200b}" | "crag"
+  cove         | "Cove"                    | "cove"
 }
 
 type Few = Int where 0 <= it <= 3
