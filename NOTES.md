@@ -20,6 +20,7 @@
 14. Rules 1 to 3 hold for a mean too.
 15. A bed whose `moved` is `strike` lands on its own line of strike, whichever way the section runs.
 16. Carrying a bed never changes its strike, its dip, its apparent dip or the end that it dips toward.
+17. Names that differ only in the ways that are ignored always match, and every name is kept just as it was typed.
 
 ## Other rules
 - Each season has its own notebook.
@@ -32,7 +33,9 @@
 - A vertical bed has an apparent dip of 90, except on a section along its strike, where it's 0.
 - A bed is nearby if it's within 100 m of the section line, unless the request gives another distance. Nearness is measured to the line between the two points, so a bed just past either end counts. Its `along` is then negative, or more than the length, unless it's carried along its strike.
 - A section takes no account of height, and isn't saved.
-- Outcrops' names are matched ignoring case in any alphabet, any kind of space around them, and whether an accented letter was typed as one character or two. Accents and the spaces inside a name count. An outcrop shows its oldest measurement's name just as it was typed.
+- Outcrops' names are matched ignoring case in any alphabet, any kind of space around them, whether an accented letter was typed as one character or two, and invisible characters, which Unicode calls default ignorable. A run of spaces of any kind inside a name is one space, but "Mill Quarry" isn't "MillQuarry". ', ‘ and ’ are one character.
+- I, İ, ı and i are one letter in a name, even with another accent on them. Other accents count.
+- An outcrop shows its oldest measurement's name just as it was typed.
 - A corrected measurement keeps its age, so it keeps its turn in every list.
 - An outcrop's place is the average of all its measurements' places, including the strays'. Halves round up, so -0.5 becomes 0.
 - Two readings agree if the angle between their planes, rounded to a tenth of a degree, is at most 15. Of the readings that agree with the most others, the central one has the lowest azimuth of strike, and then the lowest dip.

@@ -1,7 +1,7 @@
 // An outcrop: a season's measurements that share a name and are close together.
-import unicode
 import ./chains
 import ./grid { Point }
+import ./names
 import ./planes { Mean, Plane }
 import ./state { Measurement, State }
 
@@ -80,7 +80,7 @@ pub fn find_all(state: State, season: Str) -> List<Outcrop> {
     every member in found.members { member.is_as_measured(state, season) }
   }
 
-  by_name = split(members_of(state, season), member => unicode.name_key(member.name))
+  by_name = split(members_of(state, season), member => names.key(member.name))
   var outcrops = List<Outcrop>()
   for at, namesakes in by_name {
     invariant every found in outcrops {

@@ -4,9 +4,9 @@ import ./compass { Bearing }
 import ./state { Name, Reading }
 
 // Records these names at one place, and returns each outcrop's names.
-fn grouped(names: [Text]) -> List<List<Text>> {
+fn grouped(typed: [Text]) -> List<List<Text>> {
   var notebook = State {}
-  for at, name in names {
+  for at, name in typed {
     place = Point { easting: 0, northing: 0 }
     notebook.measurements.insert(("spring", at.zero_pad(5)), Measurement {
       author_id: "",
@@ -77,6 +77,6 @@ test "every invisible character is ignored, and every kind of space is a space" 
     .map(char => { "{char}Cra{char}\u{302}g{char}End {char}" })
 
   apart = chars_where(char => char.is_space()).map(char => "{char}Crâg{char}{char}End{char}")
-  expect grouped(["CrâgEnd"] + joined + ["Crâg End"] + apart).map(names => names.size)
+  expect grouped(["CrâgEnd"] + joined + ["Crâg End"] + apart).map(group => group.size)
     == [1 + joined.size, 1 + apart.size]
 }

@@ -54,8 +54,7 @@ test "an outcrop's place is its measurements' average, and halves round up" with
   })
 }
 
-test "names match whatever their case and surrounding spaces, and the oldest is shown"
-    with scenarios {
+test "names match whatever their case and spacing, and the oldest is shown" with scenarios {
   with_server(() => {
     leader = log_in("leader")
     spring = start_season(leader, "Spring")
@@ -65,11 +64,11 @@ test "names match whatever their case and surrounding spaces, and the oldest is 
     }
 
     _ = measure(leader, spring, "Rhôs Fawr", easting: 500)
-    others: List<Text> = [`"Rhos Fawr" 0 0 1`, `"Rhôs  Fawr" 0 0 1`, `"Rhôs Fawr" 500 0 1`]
-    expect outcrops_in(leader, spring) == [`" rhôs Fawr" 0 0 3`] + others
+    others: List<Text> = [`"Rhos Fawr" 0 0 1`, `"Rhôs Fawr" 500 0 1`]
+    expect outcrops_in(leader, spring) == [`" rhôs Fawr" 0 0 4`] + others
 
     expect leader.put(oldest, course.reading("Rhôs FAWR", 3, 0, "30", 45)).status() == 200
-    expect outcrops_in(leader, spring) == [`"Rhôs FAWR" 1 0 3`] + others
+    expect outcrops_in(leader, spring) == [`"Rhôs FAWR" 1 0 4`] + others
   })
 }
 
