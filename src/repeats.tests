@@ -1,5 +1,9 @@
 // Tests of writes that are sent again with the same Idempotency-Key.
-import server/scenarios { TestClient, day, hour, kill, move_clock, start }
+import json
+import tasks
+import server/scenarios {
+  Call, Reply, TestClient, day, hour, kill, minute, move_clock, power_loss, start, wait,
+}
 import ./course { attach_photo, log_in, measure, reading, start_season, student, with_server }
 
 fn keyed(person: TestClient, key: Str) -> TestClient { person.with_header("idempotency-key", key) }
@@ -54,4 +58,113 @@ test "a late repeat doesn't undo a later correction, and a removed student's is 
     remove_only_student(leader, spring)
     expect correction.send().status() == 409
   })
+}
+
+data Write { call: Call, first_reply: Reply }
+
+// Sends the call with a key of its own, and notes it.
+fn send_keyed(edit writes: List<Write>, take call: Call) -> ignorable Reply {
+  call.headers.push(("idempotency-key", "write {writes.size}"))
+  first_reply = call.send()
+  expect 200 <= first_reply.status() <= 204
+  writes.push(Write { call, first_reply })
+  first_reply
+}
+
+// Uses every route that writes to a season. Each write would do harm or be refused if it ran again,
+// since what it wrote has since been changed or deleted. Returns the season's path.
+fn write_everything(edit writes: List<Write>, leader: TestClient) -> Text {
+  created = send_keyed(edit writes, leader.new_request("POST", "/seasons", `{"name":"Spring"}`))
+  spring = "/seasons/{created.text_at("id")}"
+  ann = student(leader, spring, "ann")
+  enrolment = leader.new_request("POST", "{spring}/students", `{"email":"bo@example.com"}`)
+  bo_id = send_keyed(edit writes, enrolment).text_at("id")
+  send_keyed(edit writes, leader.new_request("DELETE", "{spring}/students/{bo_id}", ""))
+
+  for is_kept in [true, false] {
+    new = ann.new_request("POST", "{spring}/measurements", reading("Quarry", 0, 0, "30", 45))
+    quarry = "{spring}/measurements/{send_keyed(edit writes, new).text_at("id")}"
+    send_keyed(edit writes, ann.new_request("PUT", quarry, reading("Quarry", 0, 0, "30", 50)))
+    upload = Call {
+      ..ann.new_request("POST", "{quarry}/photos", ""),
+      binary_body: course.jpeg("a"),
+    }
+
+    photo_id = send_keyed(edit writes, upload).text_at("id")
+    send_keyed(edit writes, ann.new_request("DELETE", "{quarry}/photos/{photo_id}", ""))
+    if is_kept {
+      expect leader.put(quarry, reading("Quarry", 0, 0, "30", 55)).status() == 200
+      for _ in 0..20 { send_keyed(edit writes, upload) }
+    } else {
+      send_keyed(edit writes, ann.new_request("DELETE", quarry, ""))
+    }
+  }
+
+  spring
+}
+
+fn is_sent_to(call: Call, method: Str, pattern: Str) -> Bool {
+  (parts, wanted) = (call.path.split('/').list(), pattern.split('/').list())
+  if call.method != method or parts.size != wanted.size { return false }
+  for i, part in wanted {
+    if not part.starts_with(":") and part != parts[i] { return false }
+  }
+
+  true
+}
+
+test "the tests of repeats cover every route that writes to a season" with scenarios {
+  with_server(() => {
+    var writes = List<Write>()
+    _ = write_everything(edit writes, log_in("leader"))
+    for (method, pattern) in scenarios.served_routes() {
+      if method == "GET" or not pattern.starts_with("/seasons") { continue }
+      expect writes.any(write => is_sent_to(write.call, method, pattern))
+    }
+  })
+}
+
+// The repeats are all sent at once.
+fn check_repeats(after: Duration, restarts: Bool, removes_ann: Bool) {
+  with_server(() => {
+    leader = log_in("leader")
+    var writes = List<Write>()
+    spring = write_everything(edit writes, leader)
+    if removes_ann { remove_only_student(leader, spring) }
+    lists: List<Text> = ["/seasons", "{spring}/students", "{spring}/measurements"]
+    before = lists.map(path => leader.get(path).body)
+
+    move_clock(after)
+    wait(5s)  // so that whatever has expired is cleared away
+    if restarts {
+      power_loss()
+      start([])
+    }
+
+    repeats = tasks.map(writes, write => write.call.send())
+    for i, Write { call, first_reply } in writes {
+      if removes_ann and call.client == "ann" {
+        expect repeats[i].status() == 409 and not repeats[i].contains("Quarry")
+      } else {
+        expect (repeats[i].status(), repeats[i].body) == (first_reply.status(), first_reply.body)
+      }
+    }
+
+    expect lists.map(path => leader.get(path).body) == before
+  })
+}
+
+type HoursInThirtyDays = Int where 0 <= it < 720
+
+test "within 30 days, any repeat changes nothing, and gets its first reply if its sender still may" (
+  hours: HoursInThirtyDays,
+  restarts: Bool,
+  removes_ann: Bool,
+) with scenarios {
+  set_time_limit(2m)
+  check_repeats(hour * hours, restarts, removes_ann)
+}
+
+test "a key lasts until the end of its thirtieth day" with scenarios {
+  check_repeats(day * 30 - minute, restarts: each(false, true), removes_ann: each(false, true))
 }
