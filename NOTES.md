@@ -21,6 +21,7 @@
 15. A bed whose `moved` is `strike` lands on its own line of strike, whichever way the section runs.
 16. Carrying a bed never changes its strike, its dip, its apparent dip or the end that it dips toward.
 17. Names that differ only in the ways that are ignored always match, and every name is kept just as it was typed.
+18. A write that I repeat with its key within 30 days happens only once, even across a restart.
 
 ## Other rules
 - Each season has its own notebook.
@@ -52,6 +53,9 @@
 - An invitation lasts a week, and a reset code an hour. Each works once, and using it ends that person's sessions. Nobody is sent another by `/forgot` while they have an unused one that is under ten minutes old.
 - `/forgot` sends someone who hasn't chosen a password a new invitation, for another week. Once theirs has expired it sends nothing, and the leader has to enrol them again.
 - A student who is removed loses the notebook at once, and their measurements stay in it under their address. If they then repeat an earlier write with its `Idempotency-Key`, in any season, they get 409 and not the first reply.
+- A key's 30 days run from the first request, and a repeat doesn't extend them. They go for the writes to seasons and students too. Logging in or out and `/forgot` ignore a key.
+- A repeat gets the first reply even if what it wrote has since been corrected or deleted. A different request with a used key gets 409.
+- One person can have 3,000,000 keys at a time, and a write with another gets 429.
 - Removing a student leaves their invitation. Whoever gets one at a mistyped address can still make an account, which opens no season.
 - `LEADER_EMAIL` is matched as a login is, so case and the spaces around it don't count. A new leader's account can't be made if the address has such spaces.
 - Data that already has two leaders keeps both until `LEADER_EMAIL` names one of them, or a new one.

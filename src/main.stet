@@ -23,6 +23,9 @@ import ./sheet
 import ./seasons
 import ./state { database, leader_role }
 
+// How long a write can be repeated with its key, from a camp that's been out of reach.
+const retry_days = 30
+
 fn add_routes(edit router: http.Router<Text>, mail_sender: Str) {
   // A new route that reads has to be added to the proof in privacy.stet, or else listed here.
   claim before http.Router.adds(_, route, _) {
@@ -74,6 +77,10 @@ fn main() {
   store_options = saved_state.Options {
     members: members.Options { names: :emails },
     files: photos.quotas,
+    idempotency_key_ttl: 24h * retry_days,
+    // This counts every key that's still kept, so it's the library's 100,000 for each of those
+    // days.
+    max_idempotency_keys_per_caller: 100_000 * retry_days,
   }
 
   with saved_state.Store = database.open(store_options) {

@@ -1,5 +1,4 @@
 // Tests of writes that are sent again with the same Idempotency-Key.
-import json
 import tasks
 import server/scenarios {
   Call, Reply, TestClient, day, hour, kill, minute, move_clock, power_loss, start, wait,
@@ -32,6 +31,7 @@ test "a reading that's repeated days later doesn't outvote another" with scenari
     start([])
     weeks_later = keyed(ann, "a").post(notebook, limb)
     expect weeks_later.status() == 201 and weeks_later.text_at("id") == id
+    expect keyed(ann, "a").post(notebook, other_limb).status() == 409
     expect leader.get(notebook).int_at("measurements.size") == 2
     expect leader.get("{spring}/outcrops").json_at("outcrops.0.mean") == "null"
   })
