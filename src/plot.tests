@@ -18,10 +18,42 @@ pub data Label { at: Spot, text: Text }
 pub data Mark { at: Spot, strokes: List<Stroke> = [], labels: List<Label> = [] }
 
 pub data Plot {
+  size: Spot = Spot { x: 0.0, y: 0.0 },
   lines: List<Stroke> = [],
+  thin: List<Stroke> = [],
   dashed: List<Stroke> = [],
   marks: List<Mark> = [],
   labels: List<Label> = [],
+}
+
+// The marks that are on the section's line. A labelled one has its name, and then its dip.
+pub fn Plot.traces(self) -> List<Mark> { @marks.filter(mark => mark.at.y == @lines[1].from.y) }
+
+pub fn Plot.labelled_traces(self) -> List<Mark> {
+  @traces().filter(trace => not trace.labels.is_empty())
+}
+
+// How many beds the drawing says have no label.
+pub fn Plot.said_unlabelled(self) -> Int {
+  note = @labels.first_where(label => label.text.contains("no label")) else return 0
+  note.text.cut(' ').0.to_int() else panic("{note.text} doesn't begin with a number")
+}
+
+// Whether each is at least 12 pixels to the right of the last. They're drawn to a tenth of a pixel.
+pub fn are_apart(xs: [F64]) -> Bool {
+  for i in 1..xs.size {
+    if xs[i] - xs[i - 1] < 11.999 { return false }
+  }
+
+  true
+}
+
+// A label's letters reach up to 12 pixels to the left of their baseline, and 4 to its right.
+pub fn Plot.has_readable_labels(self) -> Bool {
+  [0, 1].all(part => {
+    xs = @labelled_traces().map(trace => trace.labels[part].at.x)
+    are_apart(xs) and xs.all(x => 12.0 <= x <= @size.x - 4.0)
+  })
 }
 
 // Where an element's own origin is, and how far it's turned clockwise, in radians.
@@ -81,13 +113,20 @@ pub fn read_plot(svg: Str) -> Plot {
     match token {
       :start(tag) => {
         frame = group.inside(tag)
-        if tag.name == "g" and tag.get("transform") is not none {
+        if tag.get("viewbox") is some(box) and box.words().list() is [_, _, width, height] {
+          plot.size = Spot { x: number(width), y: number(height) }
+        } else if tag.name == "g" and tag.get("transform") is not none {
           (group, mark) = (frame, Mark { at: frame.origin })
         } else if tag.name == "line" {
           from = frame.place(attribute(tag, "x1"), attribute(tag, "y1"))
           line = Stroke { from, to: frame.place(attribute(tag, "x2"), attribute(tag, "y2")) }
-          is_solid = tag.get("stroke-dasharray") is none
-          if is_solid { plot.lines.push(line) } else { plot.dashed.push(line) }
+          if tag.get("stroke-dasharray") is not none {
+            plot.dashed.push(line)
+          } else if number(tag.get("stroke-width") else "1") < 1.0 {
+            plot.thin.push(line)
+          } else {
+            plot.lines.push(line)
+          }
         } else if tag.name == "text" {
           label_at = frame.place(attribute(tag, "x"), attribute(tag, "y"))
         } else if tag.get("d") is some(path) and edit mark is some(open) {

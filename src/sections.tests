@@ -505,6 +505,48 @@ test "a drawing along strike says so, and ties each carried bed's symbol to its 
   })
 }
 
+test "beds that land together have labels side by side, and others keep theirs" with scenarios {
+  with_season((leader, spring) => {
+    measure_ridge_ford_and_barn(leader, spring)
+    reply = leader.get("{spring}/section.svg?{along_strike}")
+    carried = read_plot(reply.body)
+    expect carried.traces().map(trace => (trace.at.x - 80.0) / 0.8) == [490.0, 500.0, 500.0]
+    expect traces_in(reply) == ["Barn, 60.0°, 150.0", "Ridge, 22.2°, 112.2", "Ford, 22.2°, 112.2"]
+    expect carried.has_readable_labels()
+
+    square = read_plot(leader.get("{spring}/section.svg?{past_the_quarry}").body)
+    expect square.traces().map(trace => (trace.at.x - 80.0) / 0.8) == [420.0, 490.0, 560.0]
+    expect square.thin.is_empty()
+    expect square.traces().all(trace => trace.labels.all(label => label.at.x == trace.at.x + 4.0))
+  })
+}
+
+test "sixty beds at one end of the line all have labels" with scenarios {
+  with_season((leader, spring) => {
+    (easting, names) = (each(412_000, 413_000), List.filled_by(60, i => "Bed {i + 1}"))
+    for name in names { _ = measure(leader, spring, name, easting, 5_631_200) }
+    picture = read_plot(leader.get("{spring}/section.svg?{past_the_quarry}").body)
+    expect picture.labelled_traces().map(trace => trace.labels[0].text) == names
+    expect picture.has_readable_labels() and picture.said_unlabelled() == 0
+  })
+}
+
+test "of 300 beds, all are drawn and at least sixty have labels" with scenarios {
+  with_season((leader, spring) => {
+    for i in 0..300 {
+      _ = measure(leader, spring, "Bed {i}", 412_000 + 3 * i, 5_631_200)
+    }
+
+    picture = read_plot(leader.get("{spring}/section.svg?{past_the_quarry}").body)
+    expect picture.traces().size == 300 and picture.marks.count(mark => mark.at.y == 190.0) == 300
+
+    labelled = picture.labelled_traces().size
+    expect picture.has_readable_labels()
+    expect labelled >= 60 and labelled + picture.said_unlabelled() == 300
+    expect leader.get("{spring}/section?{past_the_quarry}").int_at("beds.size") == 300
+  })
+}
+
 test "a section can be projected along strike, and in no other way" with scenarios {
   with_season((leader, spring) => {
     for route in ["section", "section.svg"] {
