@@ -22,6 +22,7 @@
 16. Carrying a bed never changes its strike, its dip, its apparent dip or the end that it dips toward.
 17. Names that differ only in the ways that are ignored always match, and every name is kept just as it was typed.
 18. A write that I repeat with its key within 30 days happens only once, even across a restart.
+19. No two beds' labels overlap, and making room for a label never moves or hides a bed.
 
 ## Other rules
 - Each season has its own notebook.
@@ -49,6 +50,9 @@
 - A crossing is worked out from the line's two points, and not its rounded trend. Whether it's between the ends is decided before it's rounded to a tenth of a metre.
 - A bed whose strike runs exactly along the line has no one crossing, so it's moved square, even if it's on the line. So is a mean that rounds to level.
 - With `project=strike`, beds that show the same `along` are oldest first, however they were moved.
+- In a drawing, labels that would be under 12 pixels apart form a row that's centred on their beds, as nearly as the picture's edges allow. The row takes in any other label that it reaches. A name and its dip move together, and the thin line runs from the bed to the name.
+- With over 60 beds, going from the left, each that's at least 12 pixels past the last such bed gets a label. If that makes under 60, the rest of the 60 are taken evenly from the other beds.
+- Labels are in the order that `/section` lists their beds, unless none is crowded. Then each stays at its bed. That only differs on a line of a few metres, where carried beds that show the same `along` can be drawn far apart.
 - Enrolling someone who already has a password sends no mail. Enrolling someone who hasn't chosen one sends a new invitation, and ends the old one.
 - An invitation lasts a week, and a reset code an hour. Each works once, and using it ends that person's sessions. Nobody is sent another by `/forgot` while they have an unused one that is under ten minutes old.
 - `/forgot` sends someone who hasn't chosen a password a new invitation, for another week. Once theirs has expired it sends nothing, and the leader has to enrol them again.

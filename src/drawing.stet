@@ -2,6 +2,7 @@
 // strike and dip symbol for each bed. Below it is the section, with each bed at its apparent dip.
 import markup
 import ./grid { Point }
+import ./labels { Column }
 import ./section { Bed, Section }
 
 // In pixels.
@@ -12,6 +13,7 @@ const margin = 80.0
 const map_y = 190.0      // where the line is on the map
 const map_reach = 110.0  // how far the map extends on each side of the line
 const ground_y = 400.0   // where the line is in the section
+const name_drop = 52.0   // how far below that line a bed's name begins
 const max_label_chars = 20
 
 // The map and the section share one scale, so that a bed is directly below where it meets the line.
@@ -35,13 +37,24 @@ fn Scale.new(section: Section) -> Scale {
 fn Scale.x(self, along: F64) -> Text { (@start_x + along * @pixels_per_metre).to_fixed(1) }
 fn Scale.y(self, offset: F64) -> Text { (map_y + offset * @pixels_per_metre).to_fixed(1) }
 
+type Pixels = Decimal(1)
+
+// This reads back what's drawn, so that it's rounded in just the same way.
+fn Scale.column(self, bed: Bed) -> Column {
+  (Pixels.read(@x(bed.along())) else panic("a bed's place is finite")).units
+}
+
 pub fn draw(section: Section) -> Html {
   (line, scale) = (section.line, Scale(section))
   (start_x, end_x) = (scale.x(0.0), scale.x(line.length()))
   north = 90.0 - F64(line.trend())  // clockwise from the top of the picture
   ties = section.beds.filter_map(bed => tie_to_crossing(bed, scale))
   symbols = section.beds.map(bed => map_symbol(bed, scale, north))
-  traces = section.beds.map(bed => bed_trace(bed, scale))
+  columns = section.beds.map(bed => scale.column(bed))
+  placed = labels.place(columns)
+  shifts = Map.of(placed, it => (it.bed, Pixels.units(it.column - columns[it.bed])))
+  pointers = placed.filter_map(it => pointer_to_label(columns[it.bed], it.column))
+  traces = List.filled_by(columns.size, i => bed_trace(section.beds[i], scale, shifts.get(i)))
   height = if section.is_by_outcrop { by_outcrop_height } else { plain_height }
   subject = if section.is_by_outcrop { ", showing outcrop means" } else { "" }
   projection = if section.is_along_strike { ", projected along strike where possible" } else { "" }
@@ -54,11 +67,11 @@ pub fn draw(section: Section) -> Html {
     <g transform="translate({width - 40.0} 45) rotate({north.to_fixed(1)})">
     <path d="M0 -16 l6 30 l-6 -6 l-6 6 z"/><text y="-20" text-anchor="middle">N</text></g>
     <text x="20" y="75" font-weight="bold">Map, with true dips</text>
-    <text x="20" y="{ground_y - 45.0}" font-weight="bold">Section, with apparent dips</text>
+    <text x="20" y="{ground_y - 45.0}" font-weight="bold">Section, with apparent dips</text>{note_on_labels(columns.size - placed.size)}
     {section_line(start_x, end_x, map_y)}
     {section_line(start_x, end_x, ground_y)}
     {ties}{symbols}
-    {traces}{key}
+    {pointers}{traces}{key}
     </svg>
     """
 }
@@ -66,6 +79,14 @@ pub fn draw(section: Section) -> Html {
 fn key_to_labels() -> Html {
   """
     <text x="20" y="{by_outcrop_height - 12.0}" fill="#666">A number in brackets is how many readings a mean counts. A question mark is for one reading of a disputed outcrop.</text>
+    """
+}
+
+fn note_on_labels(missing: Int) -> Html {
+  if missing == 0 { return "" }
+  subject = if missing == 1 { "1 bed has" } else { "{missing} beds have" }
+  """
+    <text x="{width - 20.0}" y="{ground_y - 45.0}" text-anchor="end" fill="#666">{subject} no label, for lack of room</text>
     """
 }
 
@@ -107,15 +128,35 @@ fn map_symbol(bed: Bed, scale: Scale, north: F64) -> Html {
     """
 }
 
-// Before it's turned, the trace is level and points toward the section's end.
-fn bed_trace(bed: Bed, scale: Scale) -> Html {
+// The thin line from a bed to the top of its name, if that was moved aside.
+fn pointer_to_label(bed: Column, moved_to: Column) -> Html? {
+  if moved_to == bed { return none }
+  (from_x, to_x) = (Pixels.units(bed).text(), Pixels.units(moved_to).text())
+  pointer: Html = """
+    <line x1="{from_x}" y1="{ground_y}" x2="{to_x}" y2="{ground_y + name_drop - 2.0}" stroke="#666" stroke-width="0.5"/>
+    """
+  pointer
+}
+
+// Before it's turned, the trace is level and points toward the section's end. A bed that has no
+// label has no `label_shift`.
+fn bed_trace(bed: Bed, scale: Scale, label_shift: Pixels?) -> Html {
   turn = if bed.dips_toward == :start { 180 - bed.apparent_dip } else { bed.apparent_dip }
   shape = if bed.apparent_dip == 0 { "M-22 0 h44" } else { "M0 0 h44" }
+  words: Html = if label_shift is some(shift) { name_and_dip(bed, shift) } else { "" }
   """
     <g transform="translate({scale.x(bed.along())} {ground_y})">
     <path d="{shape}" transform="rotate({turn.text()})" stroke="#a0421c" stroke-width="2.5"/><circle r="2.5"/>
-    <text transform="translate(4 52) rotate(-90)" text-anchor="end">{bed_label(bed)}</text>
-    <text transform="translate(4 -7) rotate(-90)">{bed.apparent_dip.text()}°</text></g>
+    {words}</g>
+    """
+}
+
+// Text is placed by its baseline, which is 4 pixels from its middle.
+fn name_and_dip(bed: Bed, shift: Pixels) -> Html {
+  x = (shift + 4).text().without_trailing_zeros()
+  """
+    <text transform="translate({x} {name_drop}) rotate(-90)" text-anchor="end">{bed_label(bed)}</text>
+    <text transform="translate({x} -7) rotate(-90)">{bed.apparent_dip.text()}°</text>
     """
 }
 

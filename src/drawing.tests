@@ -157,7 +157,9 @@ test "on a line in any direction, a dashed line runs along strike from a symbol 
     check_trace(trace, reading, bearing(line.start, line.end))
     tie = picture.dashed.first_where(dashed => dashed.from == symbol.at) else {
       expect reading.dip == 0 or line.crossing(reading.place, reading.strike.azimuth) is none
-      expect trace == labelled(square.marks, reading.outcrop)
+      unmoved = labelled(square.marks, reading.outcrop)
+      expect trace.at == unmoved.at and trace.strokes == unmoved.strokes
+      expect trace.labels.map(label => label.text) == unmoved.labels.map(label => label.text)
       continue
     }
 
