@@ -53,6 +53,7 @@
 - In a drawing, labels that would be under 12 pixels apart form a row that's centred on their beds, as nearly as the picture's edges allow. The row takes in any other label that it reaches. A name and its dip move together, and the thin line runs from the bed to the name.
 - With over 60 beds, going from the left, each that's at least 12 pixels past the last such bed gets a label. If that makes under 60, the rest of the 60 are taken evenly from the other beds.
 - Labels are in the order that `/section` lists their beds, unless none is crowded. Then each stays at its bed. That only differs on a line of a few metres, where carried beds that show the same `along` can be drawn far apart.
+- A label shows a name's first 20 characters. The picture grows taller if a label could run past its bottom in a wide font.
 - Enrolling someone who already has a password sends no mail. Enrolling someone who hasn't chosen one sends a new invitation, and ends the old one.
 - An invitation lasts a week, and a reset code an hour. Each works once, and using it ends that person's sessions. Nobody is sent another by `/forgot` while they have an unused one that is under ten minutes old.
 - `/forgot` sends someone who hasn't chosen a password a new invitation, for another week. Once theirs has expired it sends nothing, and the leader has to enrol them again.

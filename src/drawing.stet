@@ -1,6 +1,7 @@
 // Draws a section as SVG. On top is a map, turned so that the line runs from left to right, with a
 // strike and dip symbol for each bed. Below it is the section, with each bed at its apparent dip.
 import markup
+import unicode
 import ./grid { Point }
 import ./labels { Column }
 import ./section { Bed, Section }
@@ -9,6 +10,7 @@ import ./section { Bed, Section }
 const width = 960.0
 const plain_height = 620.0
 const by_outcrop_height = 700.0  // with room for the longer labels, and a key
+const key_height = 24.0
 const margin = 80.0
 const map_y = 190.0      // where the line is on the map
 const map_reach = 110.0  // how far the map extends on each side of the line
@@ -55,10 +57,10 @@ pub fn draw(section: Section) -> Html {
   shifts = Map.of(placed, it => (it.bed, Pixels.units(it.column - columns[it.bed])))
   pointers = placed.filter_map(it => pointer_to_label(columns[it.bed], it.column))
   traces = List.filled_by(columns.size, i => bed_trace(section.beds[i], scale, shifts.get(i)))
-  height = if section.is_by_outcrop { by_outcrop_height } else { plain_height }
+  height = picture_height(section, placed)
   subject = if section.is_by_outcrop { ", showing outcrop means" } else { "" }
   projection = if section.is_along_strike { ", projected along strike where possible" } else { "" }
-  key: Html = if section.is_by_outcrop { key_to_labels() } else { "" }
+  key: Html = if section.is_by_outcrop { key_to_labels(height) } else { "" }
   """
     <svg xmlns="http://www.w3.org/2000/svg" viewBox="0 0 {width} {height}" font-family="sans-serif" font-size="12">
     <rect width="{width}" height="{height}" fill="white"/>
@@ -76,9 +78,29 @@ pub fn draw(section: Section) -> Html {
     """
 }
 
-fn key_to_labels() -> Html {
+// A name runs down the picture, so a long one makes it taller.
+fn picture_height(section: Section, placed: [labels.Label]) -> F64 {
+  longest = placed.map(it => most_pixels(bed_label(section.beds[it.bed]))).max() else 0
+  names_end = ground_y + name_drop + F64(longest)
+  if section.is_by_outcrop {
+    max(by_outcrop_height, names_end + key_height)
+  } else {
+    max(plain_height, names_end)
+  }
+}
+
+// The viewer chooses the font, so this allows for a wide one.
+fn most_pixels(text: Str) -> Int {
+  text.char_list().sum(letter => match letter {
+    'm' | 'w' => 13
+    'a'..='z' | '0'..='9' | ' ' | '(' | ')' => 8
+    else => if unicode.char_width(letter) == 2 { 16 } else { 13 }
+  })
+}
+
+fn key_to_labels(height: F64) -> Html {
   """
-    <text x="20" y="{by_outcrop_height - 12.0}" fill="#666">A number in brackets is how many readings a mean counts. A question mark is for one reading of a disputed outcrop.</text>
+    <text x="20" y="{height - 12.0}" fill="#666">A number in brackets is how many readings a mean counts. A question mark is for one reading of a disputed outcrop.</text>
     """
 }
 
