@@ -186,6 +186,13 @@ def list_ids(client, season):
     return ids
 
 
+def check_no_request_outran_its_limit():
+    """One that does is only answered if the server happens to have room, and the log says so."""
+    with open("server.log") as log:
+        outran = [line for line in log if "CPU limit" in line or "processor time" in line]
+    assert not outran, outran
+
+
 def main():
     photo = b"\xff\xd8\xff\xe0" + os.urandom(MAX_PHOTO_BYTES - 4)
     with server(LEADER):
@@ -214,6 +221,8 @@ def main():
         check_section_along_strike(client, season)
         check_outcrops(client, season)
         check_sheet(token, season, ids[-1])
+
+    check_no_request_outran_its_limit()
 
 
 main()
