@@ -46,9 +46,16 @@ fn add_routes(edit router: http.Router<Text>, mail_sender: Str) {
   seasons.add_routes(edit router)
   measurements.add_routes(edit router)
   photos.add_routes(edit router)
-  outcrops.add_routes(edit router)
-  sections.add_routes(edit router)
-  sheet.add_routes(edit router)
+
+  // These go through a whole notebook, which can take more than the usual 250 ms. Past its limit, a
+  // request may be refused even on an idle server. Their long work is in `database.read`, which
+  // doesn't hold up other requests.
+  router.with(http.Options { cpu: 10s }, group => {
+    outcrops.add_routes(edit group)
+    sections.add_routes(edit group)
+    sheet.add_routes(edit group)
+  })
+
   router.background(() => account_mail.send_codes(mail_sender))
   router.health("/healthz", () => true)
 }
