@@ -1,4 +1,6 @@
 // Tests of writes that are sent again with the same Idempotency-Key.
+import json
+import runtime
 import tasks
 import server/scenarios {
   Call, Reply, TestClient, day, hour, kill, minute, move_clock, power_loss, start, wait,
@@ -167,4 +169,31 @@ test "within 30 days, any repeat changes nothing, and gets its first reply if it
 
 test "a key lasts until the end of its thirtieth day" with scenarios {
   check_repeats(day * 30 - minute, restarts: each(false, true), removes_ann: each(false, true))
+}
+
+// Once memory is half full, the library only keeps a reply of up to 2,000 bytes. Here it's nearly
+// full, so only the leader can write.
+test "a repeat gets its first reply, notes and all, though memory was short" with scenarios {
+  with_server(() => {
+    leader = log_in("leader")
+    spring = start_season(leader, "Spring")
+    notes = each("", `"notes":""`, "\u{1}\n\\é".repeat(200), "🪨".repeat(700))
+    name = each(`"notes":""`, "\u{1}".repeat(200))
+    quarry = measure(leader, spring, "Quarry")
+    body = course.with_notes(reading(name, 0, 0, "30", 45), json.quote(notes))
+
+    runtime.simulate_memory_shortage(true)
+    var writes = List<Write>()
+    for (method, path) in [("POST", "{spring}/measurements"), ("PUT", quarry)] {
+      reply = send_keyed(edit writes, leader.new_request(method, path, body))
+      expect reply.text_at("notes") == notes
+      expect reply.body == leader.get("{spring}/measurements/{reply.text_at("id")}").body
+    }
+
+    expect leader.delete(quarry).status() == 204
+    for Write { call, first_reply } in writes {
+      repeat = call.send()
+      expect (repeat.status(), repeat.body) == (first_reply.status(), first_reply.body)
+    }
+  })
 }
