@@ -1,5 +1,5 @@
 #!/usr/bin/env python3
-"""Asks an idle server for the largest notebook's drawing, many times, with its memory 60% full."""
+"""Asks an idle server for the largest notebook's drawing many times, and then repeats each write."""
 import contextlib
 import http.client
 import json

@@ -1,6 +1,6 @@
 // The routes for the measurements in a season's notebook.
 import json { Json }
-import server/http { Created, Reply, Request, Response, SignedIn }
+import server/http { Request, Response, SignedIn }
 import server/saved_state { Tx }
 import server/verbs { Verbs }
 import ./access
@@ -77,8 +77,25 @@ fn view(id: Str, measurement: Measurement) -> MeasurementView {
   }
 }
 
+// A write's reply stays in memory for its repeats, and a long one is dropped if memory is half
+// full. A repeat sends the same notes again, so they're left out of what's kept, and put back
+// afterward.
+fn SentReading.reply_to_keep(self, status: u16, take shown: MeasurementView) -> Response {
+  if @notes is not none { shown.notes = "" }
+  http.json_of(status, shown)
+}
+
+fn SentReading.with_notes_put_back(self, take kept: Response) -> Response {
+  notes = @notes else return kept
+  body = kept.bytes()?.utf8() else panic("a measurement's reply is JSON")
+
+  // This can't match inside a name, where a quote is escaped.
+  whole = http.json(kept.status, body.replace(`"notes":""`, "\"notes\":{json.quote(notes)}"))
+  if kept.is_repeat { whole.as_repeat() } else { whole }
+}
+
 fn record(caller: SignedIn<Text>, request: Request, season: Str, sent: SentReading) -> Response {
-  database.write(request, caller, (state, tx) => {
+  kept = database.write(request, caller, (state, tx) => {
     access.check_may_open(state, season, tx.user_id, tx.role)
     author = tx.members.get(tx.user_id) else panic("a signed-in caller is a member")
     measurement = Measurement {
@@ -90,8 +107,10 @@ fn record(caller: SignedIn<Text>, request: Request, season: Str, sent: SentReadi
 
     id = tx.new_id()
     state.measurements.insert((season, id), measurement)
-    Created(view(id, measurement)).respond()
+    sent.reply_to_keep(201, view(id, measurement))
   })
+
+  sent.with_notes_put_back(kept)
 }
 
 pub type PageSize = Int where 1 <= it <= 1_000
@@ -139,9 +158,11 @@ fn correct(
   id: Str,
   sent: SentReading,
 ) -> Response {
-  database.write(request, caller, (state, tx) => {
-    http.json_of(200, view(id, save_correction(edit state, tx, season, id, sent)))
+  kept = database.write(request, caller, (state, tx) => {
+    sent.reply_to_keep(200, view(id, save_correction(edit state, tx, season, id, sent)))
   })
+
+  sent.with_notes_put_back(kept)
 }
 
 fn save_correction(
