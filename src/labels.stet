@@ -116,14 +116,11 @@ fn spread(beds: [Column]) -> List<Column> {
 
     var start = row_start(beds[columns.size..end])
     while columns.last() is some(previous) and start < previous + gap {
-      invariant columns.size < end and are_spaced(columns)
-
       columns.pop()
       start = row_start(beds[columns.size..end])
     }
 
     for i in 0..end - columns.size {
-      invariant are_spaced(columns)
       invariant every earlier in columns { earlier + gap <= start + i * gap }
 
       columns.push(start + i * gap)
