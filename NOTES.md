@@ -1,7 +1,7 @@
 # Notes
 
 ## Open questions about the spec
-- With `project=strike`, what should become of a near bed whose strike doesn't cross the line between its ends? The ticket says that such a crossing doesn't count, and that nothing is drawn beyond the ends, but not where the bed goes. Leaving it out would break rule 4, so it's moved square, as a level bed is. If it was measured past an end, it's still shown past that end.
+- Does a repeat have to get its first reply even when memory is over half full? One kind of write doesn't: a correction whose reply is long, because it leaves long notes as they were or shows many photos. Its repeat gets 409 and changes nothing, so rule 18 holds. Keeping every reply would mean moving the keys to the store's tables on disk, which are experimental and hard to go back from.
 
 ## What must always hold
 1. A bearing that I convert from an azimuth to quadrant notation and back is the same azimuth, and the two notations that are stored for my strike agree.
@@ -48,6 +48,7 @@
 - `by` has to be exactly `outcrop`, and `project` exactly `strike`. An empty one gets 400.
 - With `project=strike`, nearness still goes by where a bed was measured. A far bed isn't shown even if its strike crosses the line, and a near one is carried however far away its crossing is.
 - A crossing is worked out from the line's two points, and not its rounded trend. Whether it's between the ends is decided before it's rounded to a tenth of a metre.
+- A near bed whose strike doesn't cross the line between its ends is moved square. If it was measured past an end, it's still shown past that end.
 - A bed whose strike runs exactly along the line has no one crossing, so it's moved square, even if it's on the line. So is a mean that rounds to level.
 - With `project=strike`, beds that show the same `along` are oldest first, however they were moved.
 - In a drawing, labels that would be under 12 pixels apart form a row that's centred on their beds, as nearly as the picture's edges allow. The row takes in any other label that it reaches. A name and its dip move together, and the thin line runs from the bed to the name.
