@@ -1,12 +1,11 @@
 import server/scenarios { checkpoint, consistently, move_clock }
 import ./course {
-  forget_password, mailed_code, set_password, start_season, student, try_log_in, with_server,
+  forget_password, mailed_code, set_password, student, try_log_in, with_season, with_server,
 }
 
 test "a student recovers a forgotten password from a mailed code" with scenarios {
-  with_server(() => {
-    leader = course.log_in("leader")
-    ann = student(leader, start_season(leader, "Spring"), "ann")
+  with_season((leader, spring) => {
+    ann = student(leader, spring, "ann")
     since = checkpoint()
     code = mailed_code("ann", () => { expect forget_password("ann").status() == 202 })
     expect since.places_reached(code) == [:mail("ann@example.com")]

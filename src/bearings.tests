@@ -1,5 +1,5 @@
 import server/scenarios
-import ./course { log_in, with_server }
+import ./course { log_in, with_season, with_server }
 
 test "a strike is converted from either notation" with scenarios {
   with_server(() => {
@@ -29,9 +29,8 @@ test "every azimuth converts to a quadrant bearing and back, with its dip direct
 }
 
 test "a strike may have a point and zeros, but no other fraction" with scenarios {
-  with_server(() => {
-    leader = log_in("leader")
-    path = "{course.start_season(leader, "Spring")}/measurements"
+  with_season((leader, spring) => {
+    path = "{spring}/measurements"
     for strike in ["30.0", `"30.00"`, `"N30.0E"`] {
       body = `{"outcrop":"Mill Quarry","easting":412500,"northing":5631230,"dip":45.0,"strike":`
       saved = leader.post(path, "{body}{strike}}")

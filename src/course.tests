@@ -31,6 +31,14 @@ pub fn start_season(leader: TestClient, name: Str) -> Text {
   "/seasons/{id}"
 }
 
+// Runs the scene with the leader logged in, and the path of a new season.
+pub fn with_season(scene: fn(TestClient, Str)) {
+  with_server(() => {
+    leader = log_in("leader")
+    scene(leader, start_season(leader, "Spring"))
+  })
+}
+
 pub fn enrol(leader: TestClient, season: Str, name: Str) -> Reply {
   leader.post("{season}/students", json.object().put("email", "{name}@example.com").finish())
 }

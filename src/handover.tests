@@ -4,7 +4,8 @@ import server/members
 import server/saved_state
 import server/scenarios { TestClient, as_user, checkpoint, consistently, start }
 import ./course {
-  attach_photo, mailed_code, measure, set_password, start_season, student, try_log_in, with_server,
+  attach_photo, mailed_code, measure, set_password, start_season, student, try_log_in, with_season,
+  with_server,
 }
 import ./main
 import ./state { database, leader_role }
@@ -25,9 +26,7 @@ fn name_leader(name: Str) {
 }
 
 test "a handover shuts the former leader out, and can be undone" with scenarios {
-  with_server(() => {
-    first = log_in("leader")
-    spring = start_season(first, "Spring")
+  with_season((first, spring) => {
     sheet = "{spring}/notebook.csv"
     ann = student(first, spring, "ann")
     quarry = measure(ann, spring, "Mill Quarry", 412_500, 5_631_230)
@@ -70,9 +69,7 @@ test "a handover shuts the former leader out, and can be undone" with scenarios 
 }
 
 test "a handover loses nothing, and students notice nothing" with scenarios {
-  with_server(() => {
-    first = log_in("leader")
-    spring = start_season(first, "Spring")
+  with_season((first, spring) => {
     ann = student(first, spring, "ann")
     invitation = mailed_code("bo", () => { _ = course.enrol(first, spring, "bo") })
     crag = measure(first, spring, "Crag")
@@ -203,8 +200,7 @@ test "after any restarts, only the last leader who was named has access" (
 
 test "whatever fails during a handover, the course has exactly one leader" with scenarios {
   set_time_limit(5m)
-  with_server(() => {
-    spring = start_season(log_in("leader"), "Spring")
+  with_season((_, spring) => {
     name_leader("new")
     next = each("third", "leader")
     simulate(() => name_leader(next))

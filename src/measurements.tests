@@ -1,12 +1,10 @@
 import json
 import tasks
 import server/scenarios { anonymous, kill, start }
-import ./course { log_in, measure, start_season, student, with_notes, with_server }
+import ./course { measure, start_season, student, with_notes, with_season }
 
 test "a strike in either notation is kept in both, for the whole season to see" with scenarios {
-  with_server(() => {
-    leader = log_in("leader")
-    spring = start_season(leader, "Spring")
+  with_season((leader, spring) => {
     (ann, bo) = (student(leader, spring, "ann"), student(leader, spring, "bo"))
     for strike in ["210", `"210"`, `"S30W"`] {
       saved = ann.post("{spring}/measurements", course.reading("Mill Quarry", 500, -20, strike, 45))
@@ -24,9 +22,8 @@ test "a strike in either notation is kept in both, for the whole season to see" 
 }
 
 test "a reading that's out of range is refused" with scenarios {
-  with_server(() => {
-    leader = log_in("leader")
-    path = "{start_season(leader, "Spring")}/measurements"
+  with_season((leader, spring) => {
+    path = "{spring}/measurements"
     for strike in ["360", "-1", "30.5", `"N91E"`, `""`, "null"] {
       expect leader.post(path, course.reading("A", 0, 0, strike, 45)).status() == 400
     }
@@ -42,9 +39,7 @@ test "a reading that's out of range is refused" with scenarios {
 }
 
 test "a notebook is listed in pages, oldest first" with scenarios {
-  with_server(() => {
-    leader = log_in("leader")
-    spring = start_season(leader, "Spring")
+  with_season((leader, spring) => {
     for outcrop in ["C", "A", "B"] { _ = measure(leader, spring, outcrop) }
 
     first = leader.get("{spring}/measurements?limit=2")
@@ -56,9 +51,7 @@ test "a notebook is listed in pages, oldest first" with scenarios {
 }
 
 test "a notebook is closed to other seasons' students" with scenarios {
-  with_server(() => {
-    leader = log_in("leader")
-    spring = start_season(leader, "Spring")
+  with_season((leader, spring) => {
     quarry = measure(leader, spring, "Mill Quarry")
     cy = student(leader, start_season(leader, "Autumn"), "cy")
     expect cy.get(quarry).status() == 404
@@ -69,9 +62,7 @@ test "a notebook is closed to other seasons' students" with scenarios {
 }
 
 test "only its author or the leader corrects or deletes a measurement" with scenarios {
-  with_server(() => {
-    leader = log_in("leader")
-    spring = start_season(leader, "Spring")
+  with_season((leader, spring) => {
     (ann, bo) = (student(leader, spring, "ann"), student(leader, spring, "bo"))
     quarry = measure(ann, spring, "Mill Quarry", strike: 30)
     corrected = course.reading("Mill Quarry", 0, 0, `"S30W"`, 80)
@@ -94,9 +85,7 @@ fn mill_quarry(strike: Str, dip: Int) -> Text {
 }
 
 test "a correction that leaves out the notes keeps them" with scenarios {
-  with_server(() => {
-    leader = log_in("leader")
-    spring = start_season(leader, "Spring")
+  with_season((leader, spring) => {
     ann = student(leader, spring, "ann")
     notes = "Graded sandstone, younging east"
     saved =
@@ -118,9 +107,7 @@ test "a correction that leaves out the notes keeps them" with scenarios {
 }
 
 test "notes that are sent replace the old ones, and can't be null" with scenarios {
-  with_server(() => {
-    leader = log_in("leader")
-    spring = start_season(leader, "Spring")
+  with_season((leader, spring) => {
     ann = student(leader, spring, "ann")
     quarry = measure(ann, spring, "Mill Quarry")
     expect ann.get(quarry).text_at("notes") == ""
@@ -153,9 +140,7 @@ type Event = correct(by: Person, dip: Dip, notes: Notes?) | attach_photo | delet
 test "notes change only when a correction sends notes" (first: Notes, events: [Event; 6])
     with scenarios {
   set_time_limit(2m)
-  with_server(() => {
-    leader = log_in("leader")
-    spring = start_season(leader, "Spring")
+  with_season((leader, spring) => {
     (ann, bo) = (student(leader, spring, "ann"), student(leader, spring, "bo"))
     saved = ann.post("{spring}/measurements", with_notes(mill_quarry("30", 45), json.quote(first)))
     quarry = "{spring}/measurements/{saved.text_at("id")}"
@@ -190,9 +175,7 @@ test "notes change only when a correction sends notes" (first: Notes, events: [E
 }
 
 test "a correction without notes doesn't undo one that sends them at the same time" with scenarios {
-  with_server(() => {
-    leader = log_in("leader")
-    spring = start_season(leader, "Spring")
+  with_season((leader, spring) => {
     ann = student(leader, spring, "ann")
     quarry = measure(ann, spring, "Mill Quarry")
     statuses = simulate(
@@ -207,9 +190,7 @@ test "a correction without notes doesn't undo one that sends them at the same ti
 }
 
 test "a removed student's work stays, and they can no longer reach it" with scenarios {
-  with_server(() => {
-    leader = log_in("leader")
-    spring = start_season(leader, "Spring")
+  with_season((leader, spring) => {
     ann = student(leader, spring, "ann")
     quarry = measure(ann, spring, "Mill Quarry")
     ann_id = leader.get("{spring}/students").text_at("students.0.id")
@@ -221,9 +202,7 @@ test "a removed student's work stays, and they can no longer reach it" with scen
 }
 
 test "a removed student can't read a measurement by repeating an earlier request" with scenarios {
-  with_server(() => {
-    leader = log_in("leader")
-    spring = start_season(leader, "Spring")
+  with_season((leader, spring) => {
     ann = student(leader, spring, "ann")
     expect record_once(ann, spring).contains("Mill Quarry")
     ann_id = leader.get("{spring}/students").text_at("students.0.id")
@@ -236,9 +215,7 @@ test "a removed student can't read a measurement by repeating an earlier request
 }
 
 test "a correction that races a deletion doesn't bring the measurement back" with scenarios {
-  with_server(() => {
-    leader = log_in("leader")
-    spring = start_season(leader, "Spring")
+  with_season((leader, spring) => {
     ann = student(leader, spring, "ann")
     quarry = measure(ann, spring, "Mill Quarry")
     (_, deleted) = simulate(
@@ -255,9 +232,7 @@ test "a correction that races a deletion doesn't bring the measurement back" wit
 test "whatever fails, an accepted measurement is kept, and a retry doesn't save it twice"
     with scenarios {
   set_time_limit(5m)
-  with_server(() => {
-    leader = log_in("leader")
-    spring = start_season(leader, "Spring")
+  with_season((leader, spring) => {
     people = [student(leader, spring, "ann"), student(leader, spring, "bo")]
     replies = simulate(() => tasks.map_index(2, i => record_once(people[i], spring)))
 

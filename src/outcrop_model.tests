@@ -3,7 +3,7 @@ import csv
 import json
 import random
 import server/scenarios { Reply, TestClient }
-import ./course { id_of, log_in, start_season, student, with_server }
+import ./course { id_of, student, with_season }
 import ./plane_model { Attitude }
 
 // There are few of each thing, so that readings often share an outcrop and often agree.
@@ -148,9 +148,7 @@ type Change = record(Seen) | record_as_leader(Seen) | correct(Few, Seen) | delet
 type Changes = List<Change> where it.size <= 16
 
 fn check_changes(changes: [Change]) {
-  with_server(() => {
-    leader = log_in("leader")
-    spring = start_season(leader, "Spring")
+  with_season((leader, spring) => {
     ann = student(leader, spring, "ann")
     var rows = List<Row>()
     for change in changes {

@@ -1,7 +1,8 @@
 import csv
 import server/scenarios { TestClient, anonymous }
 import ./course {
-  id_of, log_in, measure, measure_hinge, measure_mill_quarry, start_season, student, with_server,
+  id_of, log_in, measure, measure_hinge, measure_mill_quarry, start_season, student, with_season,
+  with_server,
 }
 
 // One line for each outcrop, with its name, its place and how many measurements it has.
@@ -16,9 +17,7 @@ fn outcrops_in(person: TestClient, season: Str) -> List<Text> {
 
 test "measurements with one name are at one outcrop while a chain of short steps links them"
     with scenarios {
-  with_server(() => {
-    leader = log_in("leader")
-    spring = start_season(leader, "Spring")
+  with_season((leader, spring) => {
     expect leader.get("{spring}/outcrops").body == `{"outcrops":[]}`
 
     stops = [0, 100, 50, 151].map(easting => measure(leader, spring, "Stop 1", easting))
@@ -34,9 +33,7 @@ test "measurements with one name are at one outcrop while a chain of short steps
 }
 
 test "an outcrop's place is its measurements' average, and halves round up" with scenarios {
-  with_server(() => {
-    leader = log_in("leader")
-    spring = start_season(leader, "Spring")
+  with_season((leader, spring) => {
     for (name, easting, northing) in [
       ("Half", -1, 0),
       ("Half", 0, 1),
@@ -55,9 +52,7 @@ test "an outcrop's place is its measurements' average, and halves round up" with
 }
 
 test "names match whatever their case and spacing, and the oldest is shown" with scenarios {
-  with_server(() => {
-    leader = log_in("leader")
-    spring = start_season(leader, "Spring")
+  with_season((leader, spring) => {
     oldest = measure(leader, spring, " rhôs Fawr")
     for name in ["Rhos Fawr", "RHÔS FAWR\u{a0}", "Rhôs  Fawr", "\tRho\u{302}s fawr "] {
       _ = measure(leader, spring, name)
@@ -146,9 +141,7 @@ fn stray_json(measurement: Str, name: Str, reversed: Bool) -> Text {
 }
 
 test "an outcrop has a mean and names its strays, until they're corrected" with scenarios {
-  with_server(() => {
-    leader = log_in("leader")
-    spring = start_season(leader, "Spring")
+  with_season((leader, spring) => {
     (ann, bo) = (student(leader, spring, "ann"), student(leader, spring, "bo"))
     quarry = measure_mill_quarry(ann, bo, spring)
     all_but_strays = `{"outcrops":[{"outcrop":"Mill Quarry","easting":412500,"northing":5631230,`
@@ -165,9 +158,7 @@ test "an outcrop has a mean and names its strays, until they're corrected" with 
 }
 
 test "an outcrop where no more than half agree has no mean and no strays" with scenarios {
-  with_server(() => {
-    leader = log_in("leader")
-    spring = start_season(leader, "Spring")
+  with_season((leader, spring) => {
     _ = measure_hinge(leader, spring)
     for dip in [30, 46] { _ = measure(leader, spring, "Bend", strike: 30, dip: dip) }
 
@@ -180,9 +171,7 @@ test "an outcrop where no more than half agree has no mean and no strays" with s
 }
 
 test "only the leader and a season's students get its outcrops" with scenarios {
-  with_server(() => {
-    leader = log_in("leader")
-    spring = start_season(leader, "Spring")
+  with_season((leader, spring) => {
     _ = measure(leader, spring, "Quarry")
     expect outcrops_in(student(leader, spring, "ann"), spring) == [`"Quarry" 0 0 1`]
 
@@ -194,9 +183,8 @@ test "only the leader and a season's students get its outcrops" with scenarios {
 }
 
 test "another season's readings of the same outcrop change nothing" with scenarios {
-  with_server(() => {
-    leader = log_in("leader")
-    (spring, autumn) = (start_season(leader, "Spring"), start_season(leader, "Autumn"))
+  with_season((leader, spring) => {
+    autumn = start_season(leader, "Autumn")
     _ = measure_mill_quarry(leader, leader, spring)
     line = "start=412000,5631200&end=413000,5631200&by=outcrop"
     routes: List<Text> = ["outcrops", "outcrops.csv", "section?{line}", "section.svg?{line}"]

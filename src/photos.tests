@@ -1,11 +1,9 @@
 import tasks
 import server/scenarios { becomes_true, count_files_containing }
-import ./course { attach_photo, jpeg, log_in, measure, start_season, student, with_server }
+import ./course { attach_photo, jpeg, measure, start_season, student, with_season }
 
 test "a photo is kept with its measurement, even through a correction" with scenarios {
-  with_server(() => {
-    leader = log_in("leader")
-    spring = start_season(leader, "Spring")
+  with_season((leader, spring) => {
     (ann, bo) = (student(leader, spring, "ann"), student(leader, spring, "bo"))
     quarry = measure(ann, spring, "Mill Quarry")
     photo_id = attach_photo(ann, quarry, "hammer for scale").text_at("id")
@@ -19,9 +17,7 @@ test "a photo is kept with its measurement, even through a correction" with scen
 }
 
 test "photos have the same permissions as their measurement, and must be pictures" with scenarios {
-  with_server(() => {
-    leader = log_in("leader")
-    spring = start_season(leader, "Spring")
+  with_season((leader, spring) => {
     (ann, bo) = (student(leader, spring, "ann"), student(leader, spring, "bo"))
     cy = student(leader, start_season(leader, "Autumn"), "cy")
     quarry = measure(ann, spring, "Mill Quarry")
@@ -37,9 +33,8 @@ test "photos have the same permissions as their measurement, and must be picture
 }
 
 test "a photo's file is deleted with it, or with its measurement" with scenarios {
-  with_server(() => {
-    leader = log_in("leader")
-    quarry = measure(leader, start_season(leader, "Spring"), "Mill Quarry")
+  with_season((leader, spring) => {
+    quarry = measure(leader, spring, "Mill Quarry")
     blurred = "{quarry}/photos/{attach_photo(leader, quarry, "blurred").text_at("id")}"
     _ = attach_photo(leader, quarry, "in focus")
 
@@ -55,9 +50,8 @@ test "a photo's file is deleted with it, or with its measurement" with scenarios
 
 test "of two uploads at once, only one takes the last place" with scenarios {
   set_time_limit(2m)
-  with_server(() => {
-    leader = log_in("leader")
-    quarry = measure(leader, start_season(leader, "Spring"), "Mill Quarry")
+  with_season((leader, spring) => {
+    quarry = measure(leader, spring, "Mill Quarry")
     for i in 0..19 { expect attach_photo(leader, quarry, "{i}").status() == 201 }
     statuses = simulate(
       only: [],
@@ -70,9 +64,8 @@ test "of two uploads at once, only one takes the last place" with scenarios {
 test "whatever fails, an accepted photo is kept, and a retry doesn't attach it twice"
     with scenarios {
   set_time_limit(5m)
-  with_server(() => {
-    leader = log_in("leader")
-    quarry = measure(leader, start_season(leader, "Spring"), "Mill Quarry")
+  with_season((leader, spring) => {
+    quarry = measure(leader, spring, "Mill Quarry")
     sender = leader.with_header("idempotency-key", "face")
     first = simulate(() => attach_photo(sender, quarry, "face"))
     if first.end is :status(201) {

@@ -5,7 +5,7 @@ import tasks
 import server/scenarios {
   Call, Reply, TestClient, day, hour, kill, minute, move_clock, power_loss, start, wait,
 }
-import ./course { attach_photo, log_in, measure, reading, start_season, student, with_server }
+import ./course { attach_photo, log_in, measure, reading, student, with_season, with_server }
 
 fn keyed(person: TestClient, key: Str) -> TestClient { person.with_header("idempotency-key", key) }
 
@@ -15,9 +15,7 @@ fn remove_only_student(leader: TestClient, season: Str) {
 }
 
 test "a reading that's repeated days later doesn't outvote another" with scenarios {
-  with_server(() => {
-    leader = log_in("leader")
-    spring = start_season(leader, "Spring")
+  with_season((leader, spring) => {
     ann = student(leader, spring, "ann")
     (notebook, limb) = ("{spring}/measurements", reading("Hinge", 412_600, 5_631_220, "30", 45))
     id = keyed(ann, "a").post(notebook, limb).text_at("id")
@@ -41,9 +39,7 @@ test "a reading that's repeated days later doesn't outvote another" with scenari
 
 test "a late repeat doesn't undo a later correction, and a removed student's is refused"
     with scenarios {
-  with_server(() => {
-    leader = log_in("leader")
-    spring = start_season(leader, "Spring")
+  with_season((leader, spring) => {
     ann = student(leader, spring, "ann")
     quarry = measure(ann, spring, "Quarry", dip: 45)
     correction = keyed(ann, "a").new_request("PUT", quarry, reading("Quarry", 0, 0, "30", 50))
@@ -174,9 +170,7 @@ test "a key lasts until the end of its thirtieth day" with scenarios {
 // Once memory is half full, the library only keeps a reply of up to 2,000 bytes. Here it's nearly
 // full, so only the leader can write.
 test "a repeat gets its first reply, notes and all, though memory was short" with scenarios {
-  with_server(() => {
-    leader = log_in("leader")
-    spring = start_season(leader, "Spring")
+  with_season((leader, spring) => {
     notes = each("", `"notes":""`, "\u{1}\n\\é".repeat(200), "🪨".repeat(700))
     name = each(`"notes":""`, "\u{1}".repeat(200))
     quarry = measure(leader, spring, "Quarry")

@@ -1,13 +1,12 @@
 import tasks
 import server/scenarios { checkpoint, consistently, day, move_clock }
 import ./course {
-  log_in, mailed_code, set_password, start_season, student, try_log_in, with_server,
+  log_in, mailed_code, set_password, start_season, student, try_log_in, with_season,
 }
 
 test "a student is invited by mail, and sees only their own season" with scenarios {
-  with_server(() => {
-    leader = log_in("leader")
-    (spring, _) = (start_season(leader, "Spring"), start_season(leader, "Autumn"))
+  with_season((leader, spring) => {
+    _ = start_season(leader, "Autumn")
     code = mailed_code("ann", () => { _ = course.enrol(leader, spring, "ann") })
     expect try_log_in("ann", "ann password").status() == 401
     expect set_password(code, "ann password").status() == 204
@@ -21,9 +20,8 @@ test "a student is invited by mail, and sees only their own season" with scenari
 }
 
 test "a returning student keeps their password, however their address is spelled" with scenarios {
-  with_server(() => {
-    leader = log_in("leader")
-    ann = student(leader, start_season(leader, "Spring"), "ann")
+  with_season((leader, spring) => {
+    ann = student(leader, spring, "ann")
     since = checkpoint()
     expect course.enrol(leader, start_season(leader, "Autumn"), "ANN").status() == 201
     expect ann.get("/seasons").int_at("seasons.size") == 2
@@ -32,9 +30,7 @@ test "a returning student keeps their password, however their address is spelled
 }
 
 test "enrolling someone again replaces an invitation that has expired" with scenarios {
-  with_server(() => {
-    leader = log_in("leader")
-    spring = start_season(leader, "Spring")
+  with_season((leader, spring) => {
     first = mailed_code("ann", () => { _ = course.enrol(leader, spring, "ann") })
     move_clock(day * 8)
     expect set_password(first, "ann password").status() == 403
@@ -46,9 +42,7 @@ test "enrolling someone again replaces an invitation that has expired" with scen
 }
 
 test "asking for a code replaces an invitation, but only until it has expired" with scenarios {
-  with_server(() => {
-    leader = log_in("leader")
-    spring = start_season(leader, "Spring")
+  with_season((leader, spring) => {
     first = mailed_code("ann", () => { _ = course.enrol(leader, spring, "ann") })
     _ = mailed_code("bo", () => { _ = course.enrol(leader, spring, "bo") })
     move_clock(day * 6)
@@ -64,9 +58,7 @@ test "asking for a code replaces an invitation, but only until it has expired" w
 }
 
 test "two enrolments of one address at once make one student" with scenarios {
-  with_server(() => {
-    leader = log_in("leader")
-    spring = start_season(leader, "Spring")
+  with_season((leader, spring) => {
     ids = simulate(only: [], () => {
       tasks.map_index(2, _ => course.enrol(leader, spring, "ann").text_at("id"))
     })
@@ -76,9 +68,7 @@ test "two enrolments of one address at once make one student" with scenarios {
 }
 
 test "only the leader manages a season's students" with scenarios {
-  with_server(() => {
-    leader = log_in("leader")
-    spring = start_season(leader, "Spring")
+  with_season((leader, spring) => {
     ann = student(leader, spring, "ann")
     place = "{spring}/students/{leader.get("{spring}/students").text_at("students.0.id")}"
     expect course.enrol(ann, spring, "bo").status() == 403

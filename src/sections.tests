@@ -1,7 +1,8 @@
 import server/scenarios { Reply, TestClient }
 import ./compass { Azimuth }
 import ./course {
-  id_of, log_in, measure, measure_hinge, measure_mill_quarry, start_season, student, with_server,
+  id_of, log_in, measure, measure_hinge, measure_mill_quarry, start_season, student, with_season,
+  with_server,
 }
 import ./dips { Dip }
 import ./plot { Spot, read_plot }
@@ -15,9 +16,7 @@ fn beds_in(reply: Reply) -> List<Text> {
 }
 
 test "a section gives the apparent dip of each nearby bed, in order along it" with scenarios {
-  with_server(() => {
-    leader = log_in("leader")
-    spring = start_season(leader, "Spring")
+  with_season((leader, spring) => {
     ann = student(leader, spring, "ann")
     _ = measure(ann, spring, "Oblique", easting: 700, northing: -100, strike: 225, dip: 45)
     _ = measure(ann, spring, "Across", easting: 200, northing: 30, strike: 0, dip: 40)
@@ -164,9 +163,7 @@ fn check_section(person: TestClient, season: Str, beds: [ModelBed], line: ModelL
 }
 
 fn check_sections(beds: [ModelBed], lines: [ModelLine]) {
-  with_server(() => {
-    leader = log_in("leader")
-    spring = start_season(leader, "Spring")
+  with_season((leader, spring) => {
     for number, bed in beds {
       _ = measure(leader, spring, "Bed {number}", bed.x, bed.y, bed.strike, bed.dip)
     }
@@ -206,9 +203,7 @@ test "strikes that run along a line or through its ends agree with the model" wi
 
 test "a section needs two different points, in a notebook that's open to the caller"
     with scenarios {
-  with_server(() => {
-    leader = log_in("leader")
-    spring = start_season(leader, "Spring")
+  with_season((leader, spring) => {
     for query in [
       "start=5,5&end=5,5",
       "start=5,5",
@@ -233,9 +228,7 @@ test "a section needs two different points, in a notebook that's open to the cal
 const past_the_quarry = "start=412000,5631200&end=413000,5631200"
 
 test "a section by outcrop shows a mean as one bed, at its outcrop's place" with scenarios {
-  with_server(() => {
-    leader = log_in("leader")
-    spring = start_season(leader, "Spring")
+  with_season((leader, spring) => {
     (ann, bo) = (student(leader, spring, "ann"), student(leader, spring, "bo"))
     quarry = measure_mill_quarry(ann, bo, spring)
     path = "{spring}/section?{past_the_quarry}"
@@ -263,9 +256,7 @@ test "a section by outcrop shows a mean as one bed, at its outcrop's place" with
 }
 
 test "a section by outcrop shows a disputed outcrop's near readings singly" with scenarios {
-  with_server(() => {
-    leader = log_in("leader")
-    spring = start_season(leader, "Spring")
+  with_season((leader, spring) => {
     hinge = measure_hinge(leader, spring)
     reply = leader.get("{spring}/section?{past_the_quarry}&by=outcrop")
     expect beds_in(reply) == [`"Hinge" 600.0 0.0 40.9 "end"`, `"Hinge" 610.0 0.0 40.9 "start"`]
@@ -298,9 +289,7 @@ fn traces_in(picture: Reply) -> List<Text> {
 
 test "a drawing by outcrop says so, counts each mean's readings and marks disputed ones"
     with scenarios {
-  with_server(() => {
-    leader = log_in("leader")
-    spring = start_season(leader, "Spring")
+  with_season((leader, spring) => {
     _ = measure_mill_quarry(leader, leader, spring)
     path = "{spring}/section.svg?{past_the_quarry}"
     picture = leader.get("{path}&by=outcrop")
@@ -324,9 +313,7 @@ test "a drawing by outcrop says so, counts each mean's readings and marks disput
 }
 
 test "a section can be by outcrop, and by nothing else" with scenarios {
-  with_server(() => {
-    leader = log_in("leader")
-    spring = start_season(leader, "Spring")
+  with_season((leader, spring) => {
     for route in ["section", "section.svg"] {
       path = "{spring}/{route}?{past_the_quarry}"
       expect leader.get("{path}&by=outcrop").status() == 200
@@ -344,13 +331,6 @@ fn landings_in(reply: Reply) -> List<Text> {
   List.filled_by(reply.int_at("beds.size"), i => {
     at = "beds.{i}"
     "{reply.text_at("{at}.outcrop")} {reply.json_at("{at}.along")} {reply.text_at("{at}.moved")}"
-  })
-}
-
-fn with_season(scene: fn(TestClient, Str)) {
-  with_server(() => {
-    leader = log_in("leader")
-    scene(leader, start_season(leader, "Spring"))
   })
 }
 

@@ -1,5 +1,5 @@
 import server/scenarios { Reply }
-import ./course { attach_photo, log_in, measure, start_season, student, with_server }
+import ./course { attach_photo, measure, start_season, student, with_season }
 import ./compass { Bearing }
 import ./grid { Point }
 import ./state { Name, Reading }
@@ -7,9 +7,7 @@ import ./state { Name, Reading }
 fn rows_in(reply: Reply) -> List<List<Text>> { csv.rows(reply.body, ',') }
 
 test "the leader's sheet has each of the season's measurements, in both notations" with scenarios {
-  with_server(() => {
-    leader = log_in("leader")
-    spring = start_season(leader, "Spring")
+  with_season((leader, spring) => {
     ann = student(leader, spring, "ann")
     quarry = ann.post(
       "{spring}/measurements",
@@ -41,9 +39,7 @@ test "the leader's sheet has each of the season's measurements, in both notation
 
 test "the leader's sheet of outcrops has a row for each, with its mean if it has one"
     with scenarios {
-  with_server(() => {
-    leader = log_in("leader")
-    spring = start_season(leader, "Spring")
+  with_season((leader, spring) => {
     headings = "\u{feff}outcrop,easting,northing,measurements,strays,strike_azimuth,"
       + "strike_quadrant,dip,dip_direction_azimuth,dip_direction_quadrant\r\n"
     expect leader.get("{spring}/outcrops.csv").body == headings
@@ -68,9 +64,7 @@ test "the leader's sheet of outcrops has a row for each, with its mean if it has
 }
 
 test "a spreadsheet won't run an outcrop's name, or turn it into a date" with scenarios {
-  with_server(() => {
-    leader = log_in("leader")
-    spring = start_season(leader, "Spring")
+  with_season((leader, spring) => {
     expect rows_in(leader.get("{spring}/notebook.csv")).size == 1
 
     for outcrop in ["=1+1", "3-4", "MAR12"] { _ = measure(leader, spring, outcrop) }
