@@ -2,7 +2,9 @@
 // They list the routes by hand. server/two_worlds would find them, but it tries every three words
 // of a scene on each route that has three inputs, which is more than a test run can hold.
 import server/scenarios { Reply, TestClient, anonymous }
-import ./course { attach_photo, id_of, log_in, measure, start_season, student, with_server }
+import ./course {
+  attach_photo, id_of, log_in, measure, remove_only_student, start_season, student, with_server,
+}
 
 // The ids of a season, one of its measurements and one of that measurement's photos.
 data Ids { season: Text, measurement: Text, photo: Text }
@@ -106,9 +108,7 @@ test "to an outsider, a season looks like one that doesn't exist" with scenarios
     spring = fill_season(leader, "Spring")
     season = "/seasons/{spring.season}"
     leaver = student(leader, season, "ann")
-    _ = leader.delete(
-      "{season}/students/{leader.get("{season}/students").text_at("students.0.id")}"
-    )
+    remove_only_student(leader, season)
     cy = student(leader, start_season(leader, "Autumn"), "cy")
     for outsider in [cy, leaver, anonymous()] {
       expect ask_everything(outsider, spring, adds: true)

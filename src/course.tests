@@ -16,13 +16,15 @@ pub fn settings() -> List<Text> {
 
 pub fn with_server(scene: fn()) { scenarios.run(main.main, settings: settings(), scene) }
 
+pub fn password_of(name: Str) -> Text { "{name} password" }
+
 pub fn try_log_in(name: Str, password: Str) -> Reply {
   login = json.object().put("name", "{name}@example.com").put("password", password)
   anonymous().post("/login", login.finish())
 }
 
 pub fn log_in(name: Str) -> TestClient {
-  as_user(name).with_login(try_log_in(name, "{name} password"))
+  as_user(name).with_login(try_log_in(name, password_of(name)))
 }
 
 // Returns the new season's path.
@@ -60,8 +62,18 @@ pub fn set_password(code: Str, password: Str) -> Reply {
 // Enrols someone new, who accepts the invitation and logs in.
 pub fn student(leader: TestClient, season: Str, name: Str) -> TestClient {
   code = mailed_code(name, () => { expect enrol(leader, season, name).status() == 201 })
-  expect set_password(code, "{name} password").status() == 204
+  expect set_password(code, password_of(name)).status() == 204
   log_in(name)
+}
+
+pub fn only_student_path(leader: TestClient, season: Str) -> Text {
+  listed = leader.get("{season}/students")
+  expect listed.int_at("students.size") == 1
+  "{season}/students/{listed.text_at("students.0.id")}"
+}
+
+pub fn remove_only_student(leader: TestClient, season: Str) {
+  expect leader.delete(only_student_path(leader, season)).status() == 204
 }
 
 pub fn forget_password(name: Str) -> Reply {
@@ -89,6 +101,13 @@ pub fn measure(
 ) -> Text {
   saved = person.post("{season}/measurements", reading(outcrop, easting, northing, "{strike}", dip))
   "{season}/measurements/{saved.text_at("id")}"
+}
+
+// A line for each item of a list in a reply, with the JSON of these of its fields.
+pub fn lines_at(reply: Reply, list: Str, fields: [Str]) -> List<Text> {
+  List.filled_by(reply.int_at("{list}.size"), i => {
+    fields.map(field => reply.json_at("{list}.{i}.{field}")).join(" ")
+  })
 }
 
 pub fn id_of(path: Str) -> Text { path.cut_last('/').1 else panic("a path has a slash") }

@@ -2,20 +2,11 @@ import ./compass { Azimuth, Bearing }
 import ./dips { Dip }
 import ./grid { Coordinate, Distance, Line }
 import ./plot { Label, Mark, Spot, Stroke, number, read_plot }
-import ./state { Measurement, Name, Reading, State }
+import ./samples
+import ./state { Name, Reading }
 
 fn cut_beds(line: Line, within: Distance, readings: [Reading]) -> Section {
-  var notebook = State {}
-  for id, reading in readings {
-    notebook.measurements.insert(("spring", "{id}"), Measurement {
-      author_id: "",
-      author_email: "",
-      recorded_at: Moment.epoch(),
-      reading,
-    })
-  }
-
-  section.cut(notebook, "spring", line, within)
+  section.cut(samples.notebook_of(readings), "spring", line, within)
 }
 
 fn draw_beds(line: Line, within: Distance, readings: [Reading]) -> Text {

@@ -2,22 +2,13 @@ import csv
 import settings
 import server/members
 import server/saved_state
-import server/scenarios { TestClient, as_user, checkpoint, consistently, start }
+import server/scenarios { TestClient, checkpoint, consistently, start }
 import ./course {
-  attach_photo, mailed_code, measure, set_password, start_season, student, try_log_in, with_season,
-  with_server,
+  attach_photo, log_in, mailed_code, measure, password_of, set_password, start_season, student,
+  try_log_in, with_season, with_server,
 }
 import ./main
 import ./state { database, leader_role }
-
-// The library refuses "new password", as too common.
-fn password_of(name: Str) -> Text {
-  if name == "new" { "granite and gneiss" } else { "{name} password" }
-}
-
-fn log_in(name: Str) -> TestClient {
-  as_user(name).with_login(try_log_in(name, password_of(name)))
-}
 
 fn login_status(name: Str) -> Int { try_log_in(name, password_of(name)).status() }
 
@@ -33,7 +24,7 @@ test "a handover shuts the former leader out, and can be undone" with scenarios 
     _ = measure(first, spring, "Crag")
     code = mailed_code("leader", () => { _ = course.forget_password("leader") })
 
-    name_leader("new")
+    name_leader("second")
     expect first.get("/seasons").status() == 401 and first.get(sheet).status() == 401
     expect first.delete(quarry).status() == 401
     expect login_status("leader") == 403
@@ -41,14 +32,14 @@ test "a handover shuts the former leader out, and can be undone" with scenarios 
 
     // This is past the ten minutes in which nobody is sent a second code.
     scenarios.move_clock(11m)
-    new = log_in("new")
+    second = log_in("second")
     since = checkpoint()
     expect course.forget_password("leader").status() == 202
-    expect course.enrol(new, spring, "leader").status() == 201
+    expect course.enrol(second, spring, "leader").status() == 201
     expect consistently(20s, () => since.outgoing_calls("MAIL").is_empty())
     expect login_status("leader") == 403 and first.get(quarry).status() == 401
 
-    rows = csv.rows(new.get(sheet).body, ',')
+    rows = csv.rows(second.get(sheet).body, ',')
     expect rows.map(row => (row[0], row[10]))[1..]
       == [("Mill Quarry", "ann@example.com"), ("Crag", "leader@example.com")]
     expect ann.get(quarry).status() == 200
@@ -57,13 +48,13 @@ test "a handover shuts the former leader out, and can be undone" with scenarios 
     expect try_log_in("leader", "a different password").status() == 401
     returned = log_in("leader")
     expect returned.get(sheet).status() == 200
-    expect first.get(sheet).status() == 401 and new.get(sheet).status() == 401
+    expect first.get(sheet).status() == 401 and second.get(sheet).status() == 401
     expect set_password(code, "granite and gneiss").status() == 403
 
     for setting in ["LEADER_EMAIL=ann@example.com", "LEADER_EMAIL="] {
       start([setting])
       expect returned.get(sheet).status() == 200 and ann.get(sheet).status() == 403
-      expect login_status("new") == 403
+      expect login_status("second") == 403
     }
   })
 }
@@ -78,13 +69,13 @@ test "a handover loses nothing, and students notice nothing" with scenarios {
     for_leader = for_students + ["{spring}/students", "{spring}/notebook.csv"]
     (ann_saw, leader_saw) = (read_all(ann, for_students), read_all(first, for_leader))
 
-    name_leader("new")
-    new = log_in("new")
-    expect read_all(ann, for_students) == ann_saw and read_all(new, for_leader) == leader_saw
+    name_leader("second")
+    second = log_in("second")
+    expect read_all(ann, for_students) == ann_saw and read_all(second, for_leader) == leader_saw
     expect set_password(invitation, "bo password").status() == 204
     expect read_all(log_in("bo"), for_students) == ann_saw
 
-    corrected = new.put(crag, course.reading("Crag", 0, 0, "40", 50))
+    corrected = second.put(crag, course.reading("Crag", 0, 0, "40", 50))
     expect corrected.int_at("dip") == 50
       and corrected.text_at("recorded_by") == "leader@example.com"
   })
@@ -100,7 +91,7 @@ fn read_all(person: TestClient, paths: [Text]) -> List<List<u8>> {
 
 table Person | can_lead: Bool {
   leader     | true
-  new        | true
+  second     | true
   third      | true
   ann        | false  // a student
   bo         | false  // only invited
@@ -158,13 +149,13 @@ test "after any restarts, only the last leader who was named has access" (
     if had_two {
       start([
         "LEADER_EMAIL=",
-        "SECOND_EMAIL=new@example.com",
-        "SECOND_PASSWORD={password_of("new")}",
+        "SECOND_EMAIL=second@example.com",
+        "SECOND_PASSWORD={password_of("second")}",
       ])
       start(["SECOND_EMAIL="])
-      known.push(:new)
-      leaders.push(:new)
-      live.push((:new, log_in("new")))
+      known.push(:second)
+      leaders.push(:second)
+      live.push((:second, log_in("second")))
     }
 
     for each_start in starts {
@@ -201,23 +192,23 @@ test "after any restarts, only the last leader who was named has access" (
 test "whatever fails during a handover, the course has exactly one leader" with scenarios {
   set_time_limit(5m)
   with_season((_, spring) => {
-    name_leader("new")
+    name_leader("second")
     next = each("third", "leader")
     simulate(() => name_leader(next))
 
     // With nobody named, this start can't finish a handover that was left half done.
     start(["LEADER_EMAIL="])
-    leaders = ["new", next].filter(name => login_status(name) == 200)
+    leaders = ["second", next].filter(name => login_status(name) == 200)
     expect leaders.size == 1 and log_in(leaders[0]).get("{spring}/notebook.csv").status() == 200
   })
 }
 
 test "a restart that changes no leader needs no room on the disk" with scenarios {
   with_server(() => {
-    name_leader("new")
-    new = log_in("new")
+    name_leader("second")
+    second = log_in("second")
     scenarios.set_disk_fault(:full)
     start([])
-    expect new.get("/seasons").status() == 200
+    expect second.get("/seasons").status() == 200
   })
 }

@@ -1,7 +1,7 @@
 import json
 import tasks
 import server/scenarios { anonymous, kill, start }
-import ./course { measure, start_season, student, with_notes, with_season }
+import ./course { measure, remove_only_student, start_season, student, with_notes, with_season }
 
 test "a strike in either notation is kept in both, for the whole season to see" with scenarios {
   with_season((leader, spring) => {
@@ -193,8 +193,7 @@ test "a removed student's work stays, and they can no longer reach it" with scen
   with_season((leader, spring) => {
     ann = student(leader, spring, "ann")
     quarry = measure(ann, spring, "Mill Quarry")
-    ann_id = leader.get("{spring}/students").text_at("students.0.id")
-    expect leader.delete("{spring}/students/{ann_id}").status() == 204
+    remove_only_student(leader, spring)
 
     expect ann.get(quarry).status() == 404 and ann.delete(quarry).status() == 404
     expect leader.get(quarry).text_at("recorded_by") == "ann@example.com"
@@ -205,8 +204,7 @@ test "a removed student can't read a measurement by repeating an earlier request
   with_season((leader, spring) => {
     ann = student(leader, spring, "ann")
     expect record_once(ann, spring).contains("Mill Quarry")
-    ann_id = leader.get("{spring}/students").text_at("students.0.id")
-    expect leader.delete("{spring}/students/{ann_id}").status() == 204
+    remove_only_student(leader, spring)
 
     repeat = record_once(ann, spring)
     expect repeat.status() == 409 and not repeat.contains("Mill Quarry")

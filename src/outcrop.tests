@@ -1,21 +1,10 @@
 import sim
 import unicode
-import ./compass { Bearing }
-import ./state { Name, Reading }
+import ./samples
 
 // Records these names at one place, and returns each outcrop's names.
 fn grouped(typed: [Text]) -> List<List<Text>> {
-  var notebook = State {}
-  for at, name in typed {
-    place = Point { easting: 0, northing: 0 }
-    notebook.measurements.insert(("spring", at.zero_pad(5)), Measurement {
-      author_id: "",
-      author_email: "",
-      recorded_at: Moment.epoch(),
-      reading: Reading { outcrop: name, place, strike: Bearing(30), dip: 45, notes: "" },
-    })
-  }
-
+  notebook = samples.notebook_of(typed.map(name => samples.reading_named(name)))
   find_all(notebook, "spring").map(found => found.members.map(member => member.name))
 }
 

@@ -2,8 +2,8 @@
 import csv
 import json
 import random
-import server/scenarios { Reply, TestClient }
-import ./course { id_of, student, with_season }
+import server/scenarios { TestClient }
+import ./course { id_of, lines_at, student, with_season }
 import ./plane_model { Attitude }
 
 // There are few of each thing, so that readings often share an outcrop and often agree.
@@ -54,13 +54,6 @@ fn rounded_average(numbers: [Int]) -> Int {
   (F64(numbers.sum()) / F64(numbers.size) + 0.5).floor().to_int() else panic("it's finite")
 }
 
-// A line for each item of a list in a reply, with these of its fields.
-fn lines_at(reply: Reply, list: Str, fields: [Str]) -> List<Text> {
-  List.filled_by(reply.int_at("{list}.size"), i => {
-    fields.map(field => reply.json_at("{list}.{i}.{field}").replace("\"", "")).join("|")
-  })
-}
-
 const bed_fields: [Str; 8] = [
   "measurement_id", "outcrop", "along", "offset", "strike.azimuth", "dip", "readings", "disputed",
 ]
@@ -90,7 +83,7 @@ fn check_replies(leader: TestClient, season: Str, rows: [Row]) {
     east = rounded_average(group.map(row => row.seen.place().0))
     north = rounded_average(group.map(row => row.seen.place().1))
     expect lines_at(listed, "outcrops", ["outcrop", "easting", "northing"])[i]
-      == "{name}|{east}|{north}"
+      == "{json.quote(name)} {east} {north}"
     expect listed.json_at("{at}.measurement_ids") == json.encode(group.map(row => id_of(row.path)))
 
     attitudes = group.map(row => row.seen.attitude())
@@ -99,7 +92,8 @@ fn check_replies(leader: TestClient, season: Str, rows: [Row]) {
       expect sheet[1 + i].join("|") == "{name}|{east}|{north}|{group.size}|0|||||"
       for Row { path, seen, .. } in group {
         ((x, y), (strike, dip)) = (seen.place(), seen.attitude())
-        bed = "{id_of(path)}|{seen.name.text}|{x + 100}.0|{-y}.0|{strike}|{dip}|1|true"
+        named = "{json.quote(id_of(path))} {json.quote(seen.name.text)}"
+        bed = "{named} {x + 100}.0 {-y}.0 {strike} {dip} 1 true"
         if y.abs() <= 20 {
           beds.push(ModelBed { east: x, north: y, attitude: (strike, dip), age: path, shown: bed })
         }
@@ -112,7 +106,8 @@ fn check_replies(leader: TestClient, season: Str, rows: [Row]) {
     expect lines_at(listed, "{at}.strays", ["measurement_id", "recorded_by", "reversed"])
       == strays.map(row => {
         (strike, dip) = row.seen.attitude()
-        "{id_of(row.path)}|{row.author}@example.com|{plane_model.agree((strike + 180, dip), central)}"
+        is_reversed = plane_model.agree((strike + 180, dip), central)
+        "\"{id_of(row.path)}\" \"{row.author}@example.com\" {is_reversed}"
       })
 
     (strike, dip) = plane_model.mean_around(central, attitudes)
@@ -125,7 +120,8 @@ fn check_replies(leader: TestClient, season: Str, rows: [Row]) {
 
     expect sheet[1 + i].join("|")
       == "{name}|{east}|{north}|{group.size}|{strays.size}|{along}|{dip}|{down}"
-    bed = "null|{name}|{east + 100}.0|{-north}.0|{strike}|{dip}|{group.size - strays.size}|false"
+    counted = group.size - strays.size
+    bed = "null {json.quote(name)} {east + 100}.0 {-north}.0 {strike} {dip} {counted} false"
     if north.abs() <= 20 {
       beds.push(ModelBed { east, north, attitude: (strike, dip), age: group[0].path, shown: bed })
     }
@@ -140,7 +136,7 @@ fn check_replies(leader: TestClient, season: Str, rows: [Row]) {
   expect lines_at(carried, "beds", ["along", "moved", "offset", "strike.azimuth", "dip"])
     == beds.map(bed => {
       ((tenths, moved), (strike, dip)) = (bed.landing(), bed.attitude)
-      "{tenths / 10}.{tenths % 10}|{moved}|{-bed.north}.0|{strike}|{dip}"
+      "{tenths / 10}.{tenths % 10} {json.quote(moved)} {-bed.north}.0 {strike} {dip}"
     })
 }
 

@@ -1,18 +1,13 @@
 import csv
 import server/scenarios { TestClient, anonymous }
 import ./course {
-  id_of, log_in, measure, measure_hinge, measure_mill_quarry, start_season, student, with_season,
-  with_server,
+  id_of, lines_at, log_in, measure, measure_hinge, measure_mill_quarry, start_season, student,
+  with_season, with_server,
 }
 
-// One line for each outcrop, with its name, its place and how many measurements it has.
 fn outcrops_in(person: TestClient, season: Str) -> List<Text> {
   reply = person.get("{season}/outcrops")
-  List.filled_by(reply.int_at("outcrops.size"), i => {
-    ["outcrop", "easting", "northing", "measurement_ids.size"]
-      .map(field => reply.json_at("outcrops.{i}.{field}"))
-      .join(" ")
-  })
+  lines_at(reply, "outcrops", ["outcrop", "easting", "northing", "measurement_ids.size"])
 }
 
 test "measurements with one name are at one outcrop while a chain of short steps links them"

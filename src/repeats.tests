@@ -5,14 +5,11 @@ import tasks
 import server/scenarios {
   Call, Reply, TestClient, day, hour, kill, minute, move_clock, power_loss, start, wait,
 }
-import ./course { attach_photo, log_in, measure, reading, student, with_season, with_server }
+import ./course {
+  attach_photo, log_in, measure, reading, remove_only_student, student, with_season, with_server,
+}
 
 fn keyed(person: TestClient, key: Str) -> TestClient { person.with_header("idempotency-key", key) }
-
-fn remove_only_student(leader: TestClient, season: Str) {
-  id = leader.get("{season}/students").text_at("students.0.id")
-  expect leader.delete("{season}/students/{id}").status() == 204
-}
 
 test "a reading that's repeated days later doesn't outvote another" with scenarios {
   with_season((leader, spring) => {

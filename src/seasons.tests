@@ -1,7 +1,8 @@
 import tasks
 import server/scenarios { checkpoint, consistently, day, move_clock }
 import ./course {
-  log_in, mailed_code, set_password, start_season, student, try_log_in, with_season,
+  log_in, mailed_code, only_student_path, set_password, start_season, student, try_log_in,
+  with_season,
 }
 
 test "a student is invited by mail, and sees only their own season" with scenarios {
@@ -70,7 +71,7 @@ test "two enrolments of one address at once make one student" with scenarios {
 test "only the leader manages a season's students" with scenarios {
   with_season((leader, spring) => {
     ann = student(leader, spring, "ann")
-    place = "{spring}/students/{leader.get("{spring}/students").text_at("students.0.id")}"
+    place = only_student_path(leader, spring)
     expect course.enrol(ann, spring, "bo").status() == 403
     expect ann.get("{spring}/students").status() == 403
     expect ann.delete(place).status() == 403

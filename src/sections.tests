@@ -1,18 +1,14 @@
 import server/scenarios { Reply, TestClient }
 import ./compass { Azimuth }
 import ./course {
-  id_of, log_in, measure, measure_hinge, measure_mill_quarry, start_season, student, with_season,
-  with_server,
+  id_of, lines_at, log_in, measure, measure_hinge, measure_mill_quarry, start_season, student,
+  with_season, with_server,
 }
 import ./dips { Dip }
 import ./plot { Spot, read_plot }
 
-// One line for each bed, with its outcrop, position, apparent dip and direction.
 fn beds_in(reply: Reply) -> List<Text> {
-  fields = ["outcrop", "along", "offset", "apparent_dip", "dips_toward"]
-  List.filled_by(reply.int_at("beds.size"), i => {
-    fields.map(field => reply.json_at("beds.{i}.{field}")).join(" ")
-  })
+  lines_at(reply, "beds", ["outcrop", "along", "offset", "apparent_dip", "dips_toward"])
 }
 
 test "a section gives the apparent dip of each nearby bed, in order along it" with scenarios {
@@ -326,12 +322,8 @@ test "a section can be by outcrop, and by nothing else" with scenarios {
 
 const along_strike = "{past_the_quarry}&project=strike"
 
-// One line for each bed, with its outcrop, where it lands and how it got there.
 fn landings_in(reply: Reply) -> List<Text> {
-  List.filled_by(reply.int_at("beds.size"), i => {
-    at = "beds.{i}"
-    "{reply.text_at("{at}.outcrop")} {reply.json_at("{at}.along")} {reply.text_at("{at}.moved")}"
-  })
+  lines_at(reply, "beds", ["outcrop", "along", "moved"])
 }
 
 test "a bed is carried along its strike, whichever way it dips or the line runs" with scenarios {
@@ -363,7 +355,7 @@ test "carried beds are in order of where they land" with scenarios {
   with_season((leader, spring) => {
     measure_ridge_ford_and_barn(leader, spring)
     expect landings_in(leader.get("{spring}/section?{along_strike}"))
-      == ["Barn 490.0 strike", "Ridge 500.0 strike", "Ford 500.0 strike"]
+      == [`"Barn" 490.0 "strike"`, `"Ridge" 500.0 "strike"`, `"Ford" 500.0 "strike"`]
     expect beds_in(leader.get("{spring}/section?{past_the_quarry}")) == [
       `"Ford" 420.0 80.0 22.2 "end"`,
       `"Barn" 490.0 -90.0 60.0 "end"`,
@@ -381,7 +373,7 @@ test "beds that show the same distance along are oldest first, however they were
     _ = measure(leader, spring, "Level", 412_500, 5_631_250, strike: 1, dip: 0)
     _ = measure(leader, spring, "Newest", 412_500, 5_631_202, strike: 1, dip: 30)
     expect landings_in(leader.get("{spring}/section?{along_strike}{by}"))
-      == ["Oldest 500.0 strike", "Level 500.0 square", "Newest 500.0 strike"]
+      == [`"Oldest" 500.0 "strike"`, `"Level" 500.0 "square"`, `"Newest" 500.0 "strike"`]
   })
 }
 
@@ -390,7 +382,7 @@ test "a level bed is moved square, and a vertical one is carried" with scenarios
     _ = measure(leader, spring, "Flat", 412_700, 5_631_250, strike: 30, dip: 0)
     _ = measure(leader, spring, "Wall", 412_700, 5_631_250, strike: 30, dip: 90)
     reply = leader.get("{spring}/section?{along_strike}")
-    expect landings_in(reply) == ["Wall 671.1 strike", "Flat 700.0 square"]
+    expect landings_in(reply) == [`"Wall" 671.1 "strike"`, `"Flat" 700.0 "square"`]
     expect reply.json_at("beds.0.apparent_dip") == "90.0"
   })
 }
@@ -405,7 +397,7 @@ test "a mean is carried from its outcrop's place, and a disputed reading from it
     _ = measure(leader, spring, "Hinge", 412_610, 5_631_220, strike: 210, dip: 45)
     reply = leader.get("{spring}/section?{along_strike}&by=outcrop")
     expect landings_in(reply)
-      == ["Mill Quarry 482.7 strike", "Hinge 588.5 strike", "Hinge 598.5 strike"]
+      == [`"Mill Quarry" 482.7 "strike"`, `"Hinge" 588.5 "strike"`, `"Hinge" 598.5 "strike"`]
     expect reply.int_at("beds.0.readings") == 3
     expect [0, 1, 2].map(i => reply.json_at("beds.{i}.disputed")) == ["false", "true", "true"]
   })
@@ -427,8 +419,11 @@ test "a crossing counts at an end of the line, and from a bed that's past one" w
     _ = measure(leader, spring, "To the end", 412_970, 5_631_170, strike: 45, dip: 30)
     _ = measure(leader, spring, "From past it", 413_030, 5_631_260, strike: 45, dip: 30)
     _ = measure(leader, spring, "To the start", 412_030, 5_631_230, strike: 225, dip: 30)
-    expect landings_in(leader.get("{spring}/section?{along_strike}"))
-      == ["To the start 0.0 strike", "From past it 970.0 strike", "To the end 1000.0 strike"]
+    expect landings_in(leader.get("{spring}/section?{along_strike}")) == [
+      `"To the start" 0.0 "strike"`,
+      `"From past it" 970.0 "strike"`,
+      `"To the end" 1000.0 "strike"`,
+    ]
   })
 }
 
@@ -443,12 +438,12 @@ test "a near bed whose strike misses the line is moved square, and a far one is 
     _ = measure(leader, spring, "Glancing", 412_100, 5_631_190, strike: 89)
     _ = measure(leader, spring, "Far", 412_500, 5_631_301, strike: 0)
     expect landings_in(leader.get("{spring}/section?{along_strike}")) == [
-      "Past the start -50.0 square",
-      "Crosses at -0.02 0.0 square",
-      "Parallel 300.0 square",
-      "On the line 400.0 square",
-      "Glancing 672.9 strike",
-      "Crosses at 1001 971.0 square",
+      `"Past the start" -50.0 "square"`,
+      `"Crosses at -0.02" 0.0 "square"`,
+      `"Parallel" 300.0 "square"`,
+      `"On the line" 400.0 "square"`,
+      `"Glancing" 672.9 "strike"`,
+      `"Crosses at 1001" 971.0 "square"`,
     ]
   })
 }

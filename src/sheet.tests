@@ -1,7 +1,6 @@
 import server/scenarios { Reply }
 import ./course { attach_photo, measure, start_season, student, with_season }
-import ./compass { Bearing }
-import ./grid { Point }
+import ./samples
 import ./state { Name, Reading }
 
 fn rows_in(reply: Reply) -> List<List<Text>> { csv.rows(reply.body, ',') }
@@ -78,15 +77,7 @@ test "a spreadsheet won't run an outcrop's name, or turn it into a date" with sc
 
 // Returns the outcrop's name and the notes, as the sheet has them when both are this text.
 fn exported(text: Name) -> (Text, Text) {
-  place = Point { easting: 0, northing: 0 }
-  reading = Reading { outcrop: text, place, strike: Bearing(30), dip: 45, notes: text }
-  measurement = Measurement {
-    author_id: "",
-    author_email: "",
-    recorded_at: Moment.epoch(),
-    reading,
-  }
-
+  measurement = samples.measurement_of(Reading { ..samples.reading_named(text), notes: text })
   [cells] = csv.rows(measurement_row("id", measurement), ',') else panic("it's one row")
   (cells[Int(Column.outcrop)], cells[Int(Column.notes)])
 }

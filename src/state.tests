@@ -1,6 +1,7 @@
 // These tests break each rule in `State.rules` on purpose. The routes never do, so nothing else
 // would notice if a rule were weakened or removed.
 import server/members
+import ./samples
 
 const today = Moment.epoch() + 24h
 
@@ -16,13 +17,11 @@ fn Course.enrol(edit self, student: Str) {
 }
 
 fn Course.record(edit self, season: Str, id: Str, author: Str) {
-  place = Point { easting: 0, northing: 0 }
-  reading = Reading { outcrop: id, place, strike: Bearing(30), dip: 45, notes: "" }
   @state.measurements.put((season, id), Measurement {
     author_id: @id_of(author),
     author_email: "{author}@example.com",
     recorded_at: today,
-    reading,
+    reading: samples.reading_named(id),
   })
 }
 
