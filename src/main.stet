@@ -15,10 +15,10 @@ import ./accounts
 import ./bearings
 import ./handover
 import ./measurements
-import ./outcrops
+import ./outcrop_routes
 import ./photos
 import ./privacy
-import ./sections
+import ./section_routes
 import ./sheet
 import ./seasons
 import ./state { database, leader_role }
@@ -51,8 +51,8 @@ fn add_routes(edit router: http.Router<Text>, mail_sender: Str) {
   // request may be refused even on an idle server. Their long work is in `database.read`, which
   // doesn't hold up other requests.
   router.with(http.Options { cpu: 10s }, group => {
-    outcrops.add_routes(edit group)
-    sections.add_routes(edit group)
+    outcrop_routes.add_routes(edit group)
+    section_routes.add_routes(edit group)
     sheet.add_routes(edit group)
   })
 

@@ -3,9 +3,9 @@ import error
 import server/http { SignedIn }
 import ./access
 import ./measurements { WantedPage }
-import ./outcrops
+import ./outcrop_routes
 import ./seasons
-import ./sections { WantedSection }
+import ./section_routes { WantedSection }
 import ./sheet
 import ./state { State }
 
@@ -32,9 +32,9 @@ fn try_to_read(read: Read, caller: SignedIn<Text>, state: State, inputs: Inputs)
     :students => { _ = seasons.students_for(caller, state, season) }
     :page => { _ = measurements.page_for(caller, state, season, page) }
     :measurement | :photo => { _ = access.measurement_to_read(state, caller, season, id) }
-    :outcrops => { _ = outcrops.list_for(caller, state, season) }
-    :section => { _ = sections.view_for(caller, state, season, section) }
-    :picture => { _ = sections.cut_for(caller, state, season, section) }
+    :outcrops => { _ = outcrop_routes.list_for(caller, state, season) }
+    :section => { _ = section_routes.view_for(caller, state, season, section) }
+    :picture => { _ = section_routes.cut_for(caller, state, season, section) }
     :outcrops_sheet => { _ = sheet.outcrops_sheet_for(caller, state, season) }
     // A row that was sent ahead of the refusal would turn it into a 403, and break the claim below.
     :sheet => sheet.write_sheet(caller, state, season, _ => fail error.forbidden())
