@@ -138,6 +138,16 @@ pub fn measure_hinge(person: TestClient, season: Str) -> List<Text> {
   ]
 }
 
+pub fn measure_ridge_ford_and_barn(person: TestClient, season: Str) {
+  _ = measure(person, season, "Ridge", 412_560, 5_631_260, strike: 45, dip: 30)
+  _ = measure(person, season, "Ford", 412_420, 5_631_120, strike: 45, dip: 30)
+  _ = measure(person, season, "Barn", 412_490, 5_631_290, strike: 0, dip: 60)
+}
+
+// The queries for a section that runs east past all of those.
+pub const past_the_quarry = "start=412000,5631200&end=413000,5631200"
+pub const along_strike = "{past_the_quarry}&project=strike"
+
 // Bytes that begin as a JPEG does.
 pub fn jpeg(contents: Str) -> List<u8> {
   var bytes: List<u8> = [0xff, 0xd8, 0xff, 0xe0]

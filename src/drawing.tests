@@ -1,11 +1,16 @@
+import server/scenarios { Reply }
 import ./compass { Azimuth, Bearing }
+import ./course {
+  along_strike, measure, measure_hinge, measure_mill_quarry, measure_ridge_ford_and_barn,
+  past_the_quarry, with_season,
+}
 import ./dips { Dip }
 import ./grid { Coordinate, Distance, Line }
-import ./plot { Label, Mark, Spot, Stroke, number, read_plot }
+import ./plot { Mark, Spot, Stroke, number, read_plot }
 import ./samples
 import ./state { Name, Reading }
 
-fn cut_beds(line: Line, within: Distance, readings: [Reading]) -> Section {
+pub fn cut_beds(line: Line, within: Distance, readings: [Reading]) -> Section {
   section.cut(samples.notebook_of(readings), "spring", line, within)
 }
 
@@ -31,7 +36,7 @@ test "a bed is drawn in its place, and slopes the way that it dips" {
   expect toward_start.contains(`rotate(225.0)`) and toward_start.contains(`rotate(144.7)`)
 }
 
-fn bed(easting: Coordinate, northing: Coordinate, strike: Azimuth, dip: Dip) -> Reading {
+pub fn bed(easting: Coordinate, northing: Coordinate, strike: Azimuth, dip: Dip) -> Reading {
   place = Point { easting, northing }
   Reading { outcrop: "Dips {dip}", place, strike: Bearing(strike), dip, notes: "" }
 }
@@ -176,109 +181,67 @@ test "an outcrop's name can't add markup or spoil the picture" {
   expect picture_of("é".repeat(21), 0, 10).contains(">{"é".repeat(20)}…<")
 }
 
-// Beds that are measured at even steps from one place. A step is a thousandth of the line.
-type Step = Int where 0 <= it <= 20
-type CrowdSize = Int where 1 <= it <= 70
-type Thousandths = Int where -50 <= it <= 1_050
-data Crowd { from: Thousandths, step: Step, size: CrowdSize, strike: Azimuth, dip: Dip }
-type Crowds = List<Crowd> where it.size <= 4
-
-table Reach | metres: Int {
-  usual     | 1_000
-  long      | 7_777
-  tiny      | 3  // so short that beds which show the same `along` can be drawn far apart
+// One line for each trace in a drawing, with its label, its apparent dip and the way that it
+// points.
+pub fn traces_in(picture: Reply) -> List<Text> {
+  read_plot(picture.body).marks.filter(mark => mark.labels.size == 2).map(trace => {
+    "{trace.labels[0].text}, {trace.labels[1].text}, {trace.strokes[0].heading().to_fixed(1)}"
+  })
 }
 
-fn cut_crowds(crowds: Crowds, reach: Reach) -> Section {
-  var readings = List<Reading>()
-  for Crowd { from, step, size, strike, dip } in crowds {
-    for i in 0..size {
-      easting = (from + i * step) * reach.metres / 1_000
-      reading = bed(easting, i % 2, (strike + i * step) % 360, dip)
-      readings.push(Reading { ..reading, outcrop: "Bed {readings.size}" })
-    }
-  }
+test "a drawing by outcrop says so, counts each mean's readings and marks disputed ones"
+    with scenarios {
+  with_season((leader, spring) => {
+    _ = measure_mill_quarry(leader, leader, spring)
+    path = "{spring}/section.svg?{past_the_quarry}"
+    picture = leader.get("{path}&by=outcrop")
+    expect read_plot(picture.body).labels.any(label => label.text.contains("outcrop means"))
+    expect traces_in(picture) == ["Mill Quarry (3), 40.9°, 130.9"]
+    expect traces_in(leader.get("{path}&by=outcrop&within=29")).is_empty()
 
-  end = Point { easting: reach.metres, northing: 0 }
-  cut_beds(Line { start: Point { easting: 0, northing: 0 }, end }, 100_000, readings)
+    _ = measure_hinge(leader, spring)
+    _ = measure(leader, spring, "<The long cutting by the road>", 412_900, 5_631_200, 0, 20)
+    expect traces_in(leader.get("{path}&by=outcrop")) == [
+      "Mill Quarry (3), 40.9°, 130.9",
+      "Hinge (?), 40.9°, 130.9",
+      "Hinge (?), 40.9°, -130.9",
+      "<The long cutting by… (1), 20.0°, 110.0",
+    ]
+
+    plain = leader.get(path)
+    expect not plain.contains("mean") and traces_in(plain).size == 8
+    expect traces_in(plain).all(trace => not trace.contains("("))
+  })
 }
 
-// A label is placed by its baseline, which is 4 pixels to the right of its middle.
-fn middle_of(label: Label) -> F64 { label.at.x - 4.0 }
-
-fn is_moved(trace: Mark) -> Bool { (middle_of(trace.labels[0]) - trace.at.x).abs() > 0.01 }
-
-fn check_labels(cut: Section) {
-  picture = read_plot(draw(cut).text())
-  (ground, traces, shown) = (picture.lines[1], picture.traces(), picture.labelled_traces())
-  expect traces.size == cut.beds.size and picture.marks.size == 1 + 2 * cut.beds.size
-  expect shown.size >= min(traces.size, 60)
-  expect shown.size + picture.said_unlabelled() == traces.size
-
-  // A drawn place is rounded, and so are the line's ends, which this measures from.
-  pixels_per_metre = ground.length() / cut.line.length()
-  for i, Bed { outcrop, position, apparent_dip, .. } in cut.beds {
-    along = cut.beds[i].along()
-    rounding = 0.11 + 0.1 * along.abs() / cut.line.length()
-    expect (traces[i].at.x - ground.from.x - along * pixels_per_metre).abs() < rounding
-    symbol = picture.marks[1 + i]
-    expect (symbol.at.x - ground.from.x - position.along * pixels_per_metre).abs() < rounding + 0.1
-    expect traces[i].strokes.size == 1
-    if traces[i].labels.is_empty() { continue }
-    expect traces[i].labels.map(label => label.text) == [outcrop, "{apparent_dip.text()}°"]
-    expect traces[i].labels[0].at.x == traces[i].labels[1].at.x
-  }
-
-  moved = shown.filter(trace => is_moved(trace))
-  if plot.are_apart(traces.map(trace => trace.at.x).sorted_by(x => x)) {
-    expect moved.is_empty() and shown.size == traces.size
-  } else {
-    expect picture.has_readable_labels()
-  }
-
-  expect picture.thin.size == moved.size
-  for i, trace in moved {
-    (pointer, name) = (picture.thin[i], trace.labels[0])
-    expect pointer.from == trace.at and (pointer.to.x - middle_of(name)).abs() < 0.01
-    expect 0.0 < name.at.y - pointer.to.y < 5.0
-  }
+// A spot in a drawing past the quarry, as metres along the line and to its right. The line takes
+// 800 pixels.
+fn on_the_ground(spot: Spot) -> Text {
+  "{((spot.x - 80.0) / 0.8).to_fixed(0)},{((spot.y - 190.0) / 0.8).to_fixed(0)}"
 }
 
-test "however beds crowd, each is in its place, and their labels are apart and lead back to them" (
-  crowds: Crowds,
-  reach: Reach,
-  is_along_strike: Bool,
-) {
-  set_time_limit(2m)
-  square = cut_crowds(crowds, reach)
-  check_labels(if is_along_strike { square.along_strike() } else { square })
-}
+test "a drawing along strike says so, and ties each carried bed's symbol to its crossing"
+    with scenarios {
+  with_season((leader, spring) => {
+    by = each("", "&by=outcrop")
+    measure_ridge_ford_and_barn(leader, spring)
+    _ = measure(leader, spring, "Flat", 412_700, 5_631_250, strike: 30, dip: 0)
+    _ = measure(leader, spring, "Wall", 412_700, 5_631_250, strike: 30, dip: 90)
+    picture = read_plot(leader.get("{spring}/section.svg?{along_strike}{by}").body)
+    expect picture.labels.any(label => label.text.contains("projected along strike"))
 
-fn crowd(from: Thousandths, step: Step, size: CrowdSize) -> Crowd {
-  Crowd { from, step, size, strike: 30, dip: 45 }
-}
+    // The first mark is the north arrow.
+    (symbols, traces) = (picture.marks[1..6], picture.marks[6..])
+    expect symbols.map(symbol => on_the_ground(symbol.at))
+      == ["490,-90", "560,-60", "420,80", "700,-50", "700,-50"]
+    expect picture.dashed.map(tie => "{on_the_ground(tie.from)} to {on_the_ground(tie.to)}")
+      == ["490,-90 to 490,0", "560,-60 to 500,0", "420,80 to 500,0", "700,-50 to 671,0"]
+    expect traces.map(trace => trace.labels[0].text.trim_suffix(" (1)"))
+      == ["Barn", "Ridge", "Ford", "Wall", "Flat"]
+    expect traces.map(trace => trace.at.x)
+      == picture.dashed.map(tie => tie.to.x) + [symbols[4].at.x]
 
-test "a full row of labels is only moved if they'd be under 12 pixels apart" {
-  // At 15 m, they're exactly 12 pixels apart.
-  check_labels(cut_crowds([crowd(0, step: each(14, 15), size: each(59, 60, 61, 67))], :usual))
-}
-
-test "a bed that's well away from a crowd keeps its label where it is" {
-  cut = cut_crowds([crowd(0, step: 0, size: each(2, 59, 70)), crowd(990, step: 0, size: 1)], :usual)
-  check_labels(cut)
-  lone = read_plot(draw(cut).text()).traces().last() else panic("there are beds")
-  expect not lone.labels.is_empty() and not is_moved(lone)
-}
-
-test "the longest label ends inside the picture, and above the key" {
-  // These are the letters' widths in a wide sans-serif font, in pixels.
-  (letter, pixels) =
-    each(("n", 7.7), ("H", 9.1), ("m", 11.7), ("W", 11.9), ("Ш", 12.9), ("🪨", 15.0))
-  is_by_outcrop = each(false, true)
-  line = Line { start: Point { easting: 0, northing: 0 }, end: Point { easting: 800, northing: 0 } }
-  cut = cut_beds(line, 100, [Reading { ..bed(10, 0, 30, 45), outcrop: letter.repeat(21) }])
-  picture = read_plot(draw(Section { ..cut, is_by_outcrop }).text())
-  key = picture.labels.first_where(label => label.text.contains("brackets"))
-  bottom = if key is some(found) { found.at.y - 12.0 } else { picture.size.y }
-  expect picture.traces()[0].labels[0].at.y + 20.0 * pixels + 12.0 <= bottom
+    plain = leader.get("{spring}/section.svg?{past_the_quarry}{by}")
+    expect read_plot(plain.body).dashed.is_empty() and not plain.contains("projected")
+  })
 }
