@@ -200,18 +200,6 @@ test "a removed student's work stays, and they can no longer reach it" with scen
   })
 }
 
-test "a removed student can't read a measurement by repeating an earlier request" with scenarios {
-  with_season((leader, spring) => {
-    ann = student(leader, spring, "ann")
-    expect record_once(ann, spring).contains("Mill Quarry")
-    remove_only_student(leader, spring)
-
-    repeat = record_once(ann, spring)
-    expect repeat.status() == 409 and not repeat.contains("Mill Quarry")
-    expect leader.get("{spring}/measurements").int_at("measurements.size") == 1
-  })
-}
-
 test "a correction that races a deletion doesn't bring the measurement back" with scenarios {
   with_season((leader, spring) => {
     ann = student(leader, spring, "ann")
@@ -225,26 +213,4 @@ test "a correction that races a deletion doesn't bring the measurement back" wit
     )
     expect deleted == 204 and leader.get(quarry).status() == 404
   })
-}
-
-test "whatever fails, an accepted measurement is kept, and a retry doesn't save it twice"
-    with scenarios {
-  set_time_limit(5m)
-  with_season((leader, spring) => {
-    people = [student(leader, spring, "ann"), student(leader, spring, "bo")]
-    replies = simulate(() => tasks.map_index(2, i => record_once(people[i], spring)))
-
-    saved = leader.get("{spring}/measurements")
-    for reply in replies {
-      if reply.end is :status(201) { expect saved.contains(reply.text_at("id")) }
-    }
-
-    for person in people { expect record_once(person, spring).status() == 201 }
-    expect leader.get("{spring}/measurements").int_at("measurements.size") == 2
-  })
-}
-
-fn record_once(person: scenarios.TestClient, season: Str) -> scenarios.Reply {
-  body = course.reading("Mill Quarry", 0, 0, "30", 45)
-  person.with_header("idempotency-key", "quarry").post("{season}/measurements", body)
 }

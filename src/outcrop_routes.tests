@@ -1,11 +1,10 @@
-import csv
 import server/scenarios { TestClient, anonymous }
 import ./course {
-  id_of, lines_at, log_in, measure, measure_hinge, measure_mill_quarry, start_season, student,
-  with_season, with_server,
+  id_of, lines_at, measure, measure_hinge, measure_mill_quarry, past_the_quarry, start_season,
+  student, with_season,
 }
 
-fn outcrops_in(person: TestClient, season: Str) -> List<Text> {
+pub fn outcrops_in(person: TestClient, season: Str) -> List<Text> {
   reply = person.get("{season}/outcrops")
   lines_at(reply, "outcrops", ["outcrop", "easting", "northing", "measurement_ids.size"])
 }
@@ -46,88 +45,7 @@ test "an outcrop's place is its measurements' average, and halves round up" with
   })
 }
 
-test "names match whatever their case and spacing, and the oldest is shown" with scenarios {
-  with_season((leader, spring) => {
-    oldest = measure(leader, spring, " rhôs Fawr")
-    for name in ["Rhos Fawr", "RHÔS FAWR\u{a0}", "Rhôs  Fawr", "\tRho\u{302}s fawr "] {
-      _ = measure(leader, spring, name)
-    }
-
-    _ = measure(leader, spring, "Rhôs Fawr", easting: 500)
-    others: List<Text> = [`"Rhos Fawr" 0 0 1`, `"Rhôs Fawr" 500 0 1`]
-    expect outcrops_in(leader, spring) == [`" rhôs Fawr" 0 0 4`] + others
-
-    expect leader.put(oldest, course.reading("Rhôs FAWR", 3, 0, "30", 45)).status() == 200
-    expect outcrops_in(leader, spring) == [`"Rhôs FAWR" 1 0 4`] + others
-  })
-}
-
-// Records the first name as 30/45 and 32/45, and then the second as 210/45, all at one place.
-// Returns the last measurement's path.
-fn measure_as(person: TestClient, season: Str, first: Str, second: Str) -> Text {
-  for strike in [30, 32] {
-    _ = measure(person, season, first, 412_500, 5_631_230, strike)
-  }
-
-  measure(person, season, second, 412_500, 5_631_230, strike: 210)
-}
-
-const same_names: List<(Text, Text)> = [
-  ("Kızılkaya", "KIZILKAYA"),
-  ("Işık", "IŞIK"),
-  ("İznik", "iznik"),
-  ("İznik", "I\u{307}ZNIK"),
-  ("Ford", "Ford\u{200b}"),
-  ("\u{feff}Ford", "Ford"),
-  ("Ford", "Fo\u{ad}rd"),
-  ("Ford", "Ford \u{200b} "),
-  ("Devil's Bridge", "DEVIL’S BRIDGE"),
-  ("Mill Quarry", "Mill\u{a0}Quarry"),
-  ("Mill Quarry", "Mill \u{200b} Quarry"),
-]
-
-test "a name that's typed two ways is one outcrop, so a slip is seen as a stray" with scenarios {
-  with_server(() => {
-    leader = log_in("leader")
-    for (first, second) in same_names {
-      season = start_season(leader, "Spring")
-      slip = measure_as(leader, season, first, second)
-      listed = leader.get("{season}/outcrops")
-      expect listed.int_at("outcrops.size") == 1 and listed.text_at("outcrops.0.outcrop") == first
-      expect listed.int_at("outcrops.0.mean.strike.azimuth") == 31
-      expect listed.int_at("outcrops.0.mean.dip") == 45
-      expect listed.json_at("outcrops.0.strays") == "[{stray_json(slip, "leader", true)}]"
-
-      sheet = csv.rows(leader.get("{season}/outcrops.csv").body, ',')
-      expect sheet[1..].map(row => row.join("|"))
-        == ["{first}|412500|5631230|3|1|31|N31E|45|121|S59E"]
-
-      section = leader.get("{season}/section?start=412000,5631200&end=413000,5631200&by=outcrop")
-      expect section.int_at("beds.size") == 1 and section.int_at("beds.0.readings") == 2
-      expect leader.get(slip).text_at("outcrop") == second
-    }
-  })
-}
-
-test "other accents count in a name, and so does having a space or an apostrophe" with scenarios {
-  with_server(() => {
-    leader = log_in("leader")
-    for (first, second) in [
-      ("Côte", "Cote"),
-      ("Işık", "Isik"),
-      ("Río", "Rio"),
-      ("Mill Quarry", "MillQuarry"),
-      ("Devil's Bridge", "Devils Bridge"),
-    ] {
-      season = start_season(leader, "Spring")
-      _ = measure_as(leader, season, first, second)
-      expect outcrops_in(leader, season)
-        == ["\"{first}\" 412500 5631230 2", "\"{second}\" 412500 5631230 1"]
-    }
-  })
-}
-
-fn stray_json(measurement: Str, name: Str, reversed: Bool) -> Text {
+pub fn stray_json(measurement: Str, name: Str, reversed: Bool) -> Text {
   json.object()
     .put("measurement_id", id_of(measurement))
     .put("recorded_by", "{name}@example.com")
@@ -181,7 +99,7 @@ test "another season's readings of the same outcrop change nothing" with scenari
   with_season((leader, spring) => {
     autumn = start_season(leader, "Autumn")
     _ = measure_mill_quarry(leader, leader, spring)
-    line = "start=412000,5631200&end=413000,5631200&by=outcrop"
+    line = "{past_the_quarry}&by=outcrop"
     routes: List<Text> = ["outcrops", "outcrops.csv", "section?{line}", "section.svg?{line}"]
     before = routes.map(route => leader.get("{spring}/{route}").body)
     expect before.all(body => body.contains("Mill Quarry"))

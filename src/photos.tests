@@ -60,20 +60,3 @@ test "of two uploads at once, only one takes the last place" with scenarios {
     expect statuses.sorted() == [201, 409] and leader.get(quarry).int_at("photos.size") == 20
   })
 }
-
-test "whatever fails, an accepted photo is kept, and a retry doesn't attach it twice"
-    with scenarios {
-  set_time_limit(5m)
-  with_season((leader, spring) => {
-    quarry = measure(leader, spring, "Mill Quarry")
-    sender = leader.with_header("idempotency-key", "face")
-    first = simulate(() => attach_photo(sender, quarry, "face"))
-    if first.end is :status(201) {
-      expect leader.get("{quarry}/photos/{first.text_at("id")}").bytes() == jpeg("face")
-    }
-
-    retry = attach_photo(sender, quarry, "face")
-    expect leader.get("{quarry}/photos/{retry.text_at("id")}").bytes() == jpeg("face")
-    expect leader.get(quarry).int_at("photos.size") == 1
-  })
-}

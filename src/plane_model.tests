@@ -1,5 +1,6 @@
-// A slow model of an outcrop's mean, written from the ticket. It shares no code with planes.stet:
-// its poles point down, its axes are others, and it works with angles where that has cosines.
+// A slow model of an outcrop's mean, written from the rules in README.md and NOTES.md. It shares no
+// code with planes.stet: its poles point down, its axes are others, and it works with angles where
+// that has cosines.
 
 // A reading is its strike and its dip.
 pub type Attitude = (Int, Int)

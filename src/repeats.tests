@@ -6,7 +6,8 @@ import server/scenarios {
   Call, Reply, TestClient, day, hour, kill, minute, move_clock, power_loss, start, wait,
 }
 import ./course {
-  attach_photo, log_in, measure, reading, remove_only_student, student, with_season, with_server,
+  attach_photo, jpeg, log_in, measure, reading, remove_only_student, student, with_season,
+  with_server,
 }
 
 fn keyed(person: TestClient, key: Str) -> TestClient { person.with_header("idempotency-key", key) }
@@ -52,6 +53,56 @@ test "a late repeat doesn't undo a later correction, and a removed student's is 
 
     remove_only_student(leader, spring)
     expect correction.send().status() == 409
+  })
+}
+
+fn record_once(person: TestClient, season: Str) -> Reply {
+  keyed(person, "quarry").post("{season}/measurements", reading("Mill Quarry", 0, 0, "30", 45))
+}
+
+test "a removed student can't read a measurement by repeating an earlier request" with scenarios {
+  with_season((leader, spring) => {
+    ann = student(leader, spring, "ann")
+    expect record_once(ann, spring).contains("Mill Quarry")
+    remove_only_student(leader, spring)
+
+    repeat = record_once(ann, spring)
+    expect repeat.status() == 409 and not repeat.contains("Mill Quarry")
+    expect leader.get("{spring}/measurements").int_at("measurements.size") == 1
+  })
+}
+
+test "whatever fails, an accepted measurement is kept, and a retry doesn't save it twice"
+    with scenarios {
+  set_time_limit(5m)
+  with_season((leader, spring) => {
+    people = [student(leader, spring, "ann"), student(leader, spring, "bo")]
+    replies = simulate(() => tasks.map_index(2, i => record_once(people[i], spring)))
+
+    saved = leader.get("{spring}/measurements")
+    for reply in replies {
+      if reply.end is :status(201) { expect saved.contains(reply.text_at("id")) }
+    }
+
+    for person in people { expect record_once(person, spring).status() == 201 }
+    expect leader.get("{spring}/measurements").int_at("measurements.size") == 2
+  })
+}
+
+test "whatever fails, an accepted photo is kept, and a retry doesn't attach it twice"
+    with scenarios {
+  set_time_limit(5m)
+  with_season((leader, spring) => {
+    quarry = measure(leader, spring, "Mill Quarry")
+    sender = keyed(leader, "face")
+    first = simulate(() => attach_photo(sender, quarry, "face"))
+    if first.end is :status(201) {
+      expect leader.get("{quarry}/photos/{first.text_at("id")}").bytes() == jpeg("face")
+    }
+
+    retry = attach_photo(sender, quarry, "face")
+    expect leader.get("{quarry}/photos/{retry.text_at("id")}").bytes() == jpeg("face")
+    expect leader.get(quarry).int_at("photos.size") == 1
   })
 }
 
