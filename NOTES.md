@@ -64,6 +64,7 @@
 - The mail relay needs TLS, and only the log says when mail is given up.
 - An invitation lasts a week, and a reset code an hour. Each works once, and using it ends that person's sessions. Nobody is sent another by `/forgot` while they have an unused one that is under ten minutes old.
 - `/forgot` sends someone who hasn't chosen a password a new invitation, for another week. Once theirs has expired it sends nothing, and the leader has to enrol them again.
+- A login lasts 30 days.
 - A student who is removed loses the notebook at once, and their measurements stay in it under their address. An unused invitation still makes an account, which opens no season, as it would for whoever got one at a mistyped address.
 - `LEADER_EMAIL` is matched as a login is, so case and the spaces around it don't count. A new leader's account can't be made if the address has such spaces.
 - Data that has two leaders keeps both until `LEADER_EMAIL` names one of them, or a new one.

@@ -91,6 +91,20 @@ test "a crossing comes from the line's two points, and not its rounded trend" wi
   })
 }
 
+test "a wall whose strike is the rounded trend looks level, and is still carried" with scenarios {
+  with_season((leader, spring) => {
+    _ = measure(leader, spring, "Wall", 500, 289, strike: 60, dip: 90)
+    path = "{spring}/section?start=0,0&end=1000,578"
+    (square, carried) = (leader.get(path), leader.get("{path}&project=strike"))
+    for reply in [square, carried] {
+      expect reply.json_at("trend") == "60.0" and reply.json_at("length") == "1155.0"
+      expect beds_in(reply) == [`"Wall" 577.5 0.0 0.0 null`]
+    }
+
+    expect carried.text_at("beds.0.moved") == "strike"
+  })
+}
+
 test "a crossing counts at an end of the line, and from a bed that's past one" with scenarios {
   with_season((leader, spring) => {
     _ = measure(leader, spring, "To the end", 412_970, 5_631_170, strike: 45, dip: 30)

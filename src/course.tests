@@ -86,6 +86,11 @@ pub fn reading(outcrop: Str, easting: Int, northing: Int, strike: Str, dip: Int)
   "\{\"outcrop\":{json.quote(outcrop)},{place},\"strike\":{strike},\"dip\":{dip}}"
 }
 
+// Such a body for a bed that's 30 m north of the middle of `past_the_quarry`.
+pub fn at_the_quarry(outcrop: Str = "Mill Quarry", strike: Str = "30", dip: Int = 45) -> Text {
+  reading(outcrop, 412_500, 5_631_230, strike, dip)
+}
+
 // Adds `notes`, which is JSON, to such a body.
 pub fn with_notes(body: Str, notes: Str) -> Text { "{body.trim_suffix("}")},\"notes\":{notes}}" }
 

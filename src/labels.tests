@@ -35,6 +35,20 @@ test "sixty beds at one end of the line all have labels" with scenarios {
   })
 }
 
+test "of 61 beds at one place, the second has no label" with scenarios {
+  with_season((leader, spring) => {
+    names = List.filled_by(61, i => "Bed {i + 1}")
+    for name in names { _ = measure(leader, spring, name, 412_500, 5_631_230) }
+    picture = read_plot(leader.get("{spring}/section.svg?{past_the_quarry}").body)
+    expect picture.traces().map(trace => trace.at.x) == List.filled(61, 480.0)
+    expect picture.labels.any(label => label.text == "1 bed has no label, for lack of room")
+
+    shown = picture.labelled_traces().map(trace => trace.labels[0])
+    expect shown.map(label => label.text) == names.filter(name => name != "Bed 2")
+    expect shown.map(label => middle_of(label)) == List.filled_by(60, i => F64(126 + 12 * i))
+  })
+}
+
 test "of 300 beds, all are drawn and at least sixty have labels" with scenarios {
   with_season((leader, spring) => {
     for i in 0..300 {

@@ -1,7 +1,9 @@
 import json
 import tasks
 import server/scenarios { anonymous, kill, start }
-import ./course { measure, remove_only_student, start_season, student, with_notes, with_season }
+import ./course {
+  at_the_quarry, measure, remove_only_student, start_season, student, with_notes, with_season,
+}
 
 test "a strike in either notation is kept in both, for the whole season to see" with scenarios {
   with_season((leader, spring) => {
@@ -35,6 +37,29 @@ test "a reading that's out of range is refused" with scenarios {
     expect leader.post(path, course.reading("", 0, 0, "30", 45)).status() == 400
     expect leader.post(path, course.reading("A", 100_000_001, 0, "30", 45)).status() == 400
     expect leader.get(path).int_at("measurements.size") == 0
+  })
+}
+
+test "a name and notes are limited in characters, and an unknown field is refused" with scenarios {
+  with_season((leader, spring) => {
+    path = "{spring}/measurements"
+    for (name, notes, status) in [(200, 4_000, 201), (201, 4_000, 400), (200, 4_001, 400)] {
+      body = with_notes(at_the_quarry("é".repeat(name)), json.quote("é".repeat(notes)))
+      expect leader.post(path, body).status() == status
+    }
+
+    misspelt = with_notes(at_the_quarry(), `"Graded"`).replace("notes", "note")
+    expect leader.post(path, misspelt).status() == 400
+  })
+}
+
+test "a page's limit is from 1 to 1,000, and a bad cursor gets the first page" with scenarios {
+  with_season((leader, spring) => {
+    path = "{spring}/measurements"
+    first_page = "\{\"measurements\":[{leader.post(path, at_the_quarry()).body}],\"next\":null}"
+    expect leader.get("{path}?from=nonsense").body == first_page
+    expect [0, 1, 1_000, 1_001].map(limit => leader.get("{path}?limit={limit}").status())
+      == [400, 200, 200, 400]
   })
 }
 
@@ -81,7 +106,7 @@ test "only its author or the leader corrects or deletes a measurement" with scen
 }
 
 fn mill_quarry(strike: Str, dip: Int) -> Text {
-  course.reading("Mill Quarry", 412_500, 5_631_230, json.quote(strike), dip)
+  at_the_quarry(strike: json.quote(strike), dip: dip)
 }
 
 test "a correction that leaves out the notes keeps them" with scenarios {

@@ -1,3 +1,5 @@
+import codec
+import csv
 import tasks
 import server/scenarios { becomes_true, count_files_containing }
 import ./course { attach_photo, jpeg, measure, start_season, student, with_season }
@@ -29,6 +31,30 @@ test "photos have the same permissions as their measurement, and must be picture
     heic = concat([[0, 0, 0, 24], "ftypheic", [0, 0, 0, 0], "mif1heic"])
     expect ann.call_with_bytes("POST", "{quarry}/photos", heic).status() == 415
     expect ann.get(quarry).int_at("photos.size") == 1
+  })
+}
+
+test "a photo's type goes by its first bytes alone" with scenarios {
+  with_season((leader, spring) => {
+    quarry = measure(leader, spring, "Mill Quarry", 412_500, 5_631_230)
+    sender = leader.with_header("content-type", "application/octet-stream")
+    for (hex, media_type, size) in [
+      ("89504e470d0a1a0a", "image/png", 8),
+      ("52494646040000005745425056503820", "image/webp", 16),
+      ("ffd8ff", "image/jpeg", 3),
+    ] {
+      bytes = codec.from_hex(hex) else panic("{hex} isn't hex")
+      saved = sender.call_with_bytes("POST", "{quarry}/photos", bytes)
+      expect saved.status() == 201
+      expect saved.text_at("media_type") == media_type and saved.int_at("bytes") == size
+
+      shown = leader.get("{quarry}/photos/{saved.text_at("id")}")
+      expect shown.bytes() == bytes and shown.header("content-type") == media_type
+    }
+
+    expect sender.call_with_bytes("POST", "{quarry}/photos", "GIF89a").status() == 415
+    sheet = csv.rows(leader.get("{spring}/notebook.csv").body, ',')
+    expect sheet.map(row => row[9]) == ["photos", "3"]
   })
 }
 

@@ -6,8 +6,8 @@ import server/scenarios {
   Call, Reply, TestClient, day, hour, kill, minute, move_clock, power_loss, start, wait,
 }
 import ./course {
-  attach_photo, jpeg, log_in, measure, reading, remove_only_student, student, with_season,
-  with_server,
+  at_the_quarry, attach_photo, jpeg, log_in, measure, reading, remove_only_student, student,
+  with_notes, with_season, with_server,
 }
 
 fn keyed(person: TestClient, key: Str) -> TestClient { person.with_header("idempotency-key", key) }
@@ -53,6 +53,46 @@ test "a late repeat doesn't undo a later correction, and a removed student's is 
 
     remove_only_student(leader, spring)
     expect correction.send().status() == 409
+  })
+}
+
+test "a repeat says that it's one, and shows the notes that its first reply did" with scenarios {
+  with_season((leader, spring) => {
+    ann = student(leader, spring, "ann")
+    graded = with_notes(at_the_quarry(), `"Graded"`)
+    new = keyed(ann, "a").new_request("POST", "{spring}/measurements", graded)
+    recorded = new.send()
+    quarry = "{spring}/measurements/{recorded.text_at("id")}"
+    correction = keyed(ann, "b").new_request("PUT", quarry, at_the_quarry(dip: 50))
+    corrected = correction.send()
+    expect leader.put(quarry, with_notes(at_the_quarry(dip: 55), `"Overturned"`)).status() == 200
+
+    for (call, first, status) in [(new, recorded, 201), (correction, corrected, 200)] {
+      expect first.status() == status and first.text_at("notes") == "Graded"
+      expect not first.contains("x-already-done")
+      repeat = call.send()
+      expect (repeat.status(), repeat.body) == (status, first.body)
+      expect repeat.header("x-already-done") == "1"
+    }
+
+    now = leader.get(quarry)
+    expect now.int_at("dip") == 55 and now.text_at("notes") == "Overturned"
+  })
+}
+
+test "after 30 days from the first request, a repeat is a new write" with scenarios {
+  with_season((leader, spring) => {
+    ann = student(leader, spring, "ann")
+    notebook = "{spring}/measurements"
+    id = keyed(ann, "a").post(notebook, at_the_quarry()).text_at("id")
+    move_clock(day * 29)
+    expect keyed(ann, "a").post(notebook, at_the_quarry()).text_at("id") == id
+
+    // By now her login has expired too.
+    move_clock(day * 2)
+    late = keyed(log_in("ann"), "a").post(notebook, at_the_quarry())
+    expect late.status() == 201 and late.text_at("id") != id
+    expect log_in("leader").get(notebook).int_at("measurements.size") == 2
   })
 }
 

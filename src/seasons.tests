@@ -1,8 +1,8 @@
 import tasks
 import server/scenarios { checkpoint, consistently, day, move_clock }
 import ./course {
-  log_in, mailed_code, only_student_path, set_password, start_season, student, try_log_in,
-  with_season,
+  log_in, mailed_code, only_student_path, remove_only_student, set_password, start_season, student,
+  try_log_in, with_season,
 }
 
 test "a student is invited by mail, and sees only their own season" with scenarios {
@@ -55,6 +55,18 @@ test "asking for a code replaces an invitation, but only until it has expired" w
     since = checkpoint()
     expect course.forget_password("bo").status() == 202
     expect consistently(20s, () => since.outgoing_calls("MAIL").is_empty())
+  })
+}
+
+test "a removed student's invitation still makes an account, which opens nothing" with scenarios {
+  with_season((leader, spring) => {
+    code = mailed_code("bo", () => { _ = course.enrol(leader, spring, "bo") })
+    remove_only_student(leader, spring)
+    expect set_password(code, "bo password").status() == 204
+
+    bo = log_in("bo")
+    expect bo.get("/seasons").json_at("seasons") == "[]"
+    expect bo.get("{spring}/measurements").status() == 404
   })
 }
 

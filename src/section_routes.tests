@@ -160,3 +160,12 @@ test "a section can be by outcrop, and by nothing else" with scenarios {
     }
   })
 }
+
+test "an unknown option is ignored" with scenarios {
+  with_season((leader, spring) => {
+    _ = measure(leader, spring, "Mill Quarry", 412_500, 5_631_230)
+    path = "{spring}/section?{past_the_quarry}"
+    misspelt = leader.get("{path}&projet=strike")
+    expect misspelt.status() == 200 and misspelt.body == leader.get(path).body
+  })
+}

@@ -1,5 +1,8 @@
+import json
 import server/scenarios { Reply }
-import ./course { attach_photo, measure, start_season, student, with_season }
+import ./course {
+  at_the_quarry, attach_photo, measure, start_season, student, with_notes, with_season,
+}
 import ./samples
 import ./state { Name, Reading }
 
@@ -72,6 +75,23 @@ test "a spreadsheet won't run an outcrop's name, or turn it into a date" with sc
     expect rows[3][0] == "'MAR12"
     expect rows_in(leader.get("{spring}/outcrops.csv")).map(row => row[0])
       == rows.map(row => row[0])
+  })
+}
+
+test "a formula's sign is marked inside a note too, and only in the sheets" with scenarios {
+  with_season((leader, spring) => {
+    typed: List<Text> = ["qtz,+cal,-py", "qtz, +cal, -py", "beds:\n- shale", "a;=b\t@c"]
+    for notes in typed {
+      body = with_notes(at_the_quarry("007"), json.quote(notes))
+      id = leader.post("{spring}/measurements", body).text_at("id")
+      expect leader.get("{spring}/measurements/{id}").text_at("notes") == notes
+    }
+
+    rows = rows_in(leader.get("{spring}/notebook.csv"))[1..]
+    expect rows.all(row => row[0] == "'007")
+    expect rows.map(row => row[8])
+      == ["qtz,'+cal,'-py", "qtz, +cal, -py", "beds:\n'- shale", "a;'=b\t'@c"]
+    expect rows_in(leader.get("{spring}/outcrops.csv"))[1..].map(row => row[0]) == ["'007"]
   })
 }
 
