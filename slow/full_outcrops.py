@@ -1,46 +1,19 @@
 #!/usr/bin/env python3
 """Times the requests by outcrop on full notebooks of the shapes that are hardest for them."""
 import csv
-import http.client
 import io
 import json
-import os
-import subprocess
-import time
+import sys
 from concurrent.futures import ThreadPoolExecutor
+from pathlib import Path
 from xml.etree import ElementTree
 
-MAX_MEASUREMENTS = 20_000
-MAX_SECONDS = 5
-CLIENTS = 16
-LEADER = {"name": "leader@example.com", "password": "granite and gneiss"}
+sys.path.insert(0, str(Path(__file__).resolve().parent.parent / "test"))
+from harness import LEADER, MAX_MEASUREMENTS, Client, fill, log_in, server, start_season
+
+FIELDS = ("outcrop", "easting", "northing", "strike", "dip")  # what each shape below returns
 LINE = "start=0,0&end=1000000,0&within=400&by=outcrop"
 DISC = [(x, y) for x in range(-30, 31) for y in range(-30, 31) if x * x + y * y <= 900]
-
-
-class Client:
-    def __init__(self, token=None):
-        self.connection = http.client.HTTPConnection("127.0.0.1", os.environ["PORT"], timeout=120)
-        self.headers = {"authorization": f"Bearer {token}"} if token else {}
-
-    def call(self, method, path, body=None, headers={}):
-        self.connection.request(method, path, body, self.headers | headers)
-        response = self.connection.getresponse()
-        contents = response.read()
-        assert response.status in (200, 201), (method, path, response.status, contents[:300])
-        return contents
-
-    def post(self, path, value):
-        headers = {"content-type": "application/json"}
-        return json.loads(self.call("POST", path, json.dumps(value), headers))
-
-    def timed_get(self, path):
-        start = time.monotonic()
-        contents = self.call("GET", path)
-        seconds = time.monotonic() - start
-        print(f"  {seconds:.2f} s for {path.split('/')[-1]}")
-        assert seconds < MAX_SECONDS, (path, seconds)
-        return contents
 
 
 def all_differ(number):
@@ -70,23 +43,12 @@ def two_bands(number):
     return ("Ledge", number % 25 + number // 10_000 * 75, number % 10_000 // 25, 30, 45)
 
 
-def fill(token, shape):
-    season = "/seasons/" + Client(token).post("/seasons", {"name": shape.__name__})["id"]
-
-    def write_share(first):
-        client = Client(token)
-        for number in range(first, MAX_MEASUREMENTS, CLIENTS):
-            reading = dict(zip(("outcrop", "easting", "northing", "strike", "dip"), shape(number)))
-            client.post(f"{season}/measurements", reading)
-
-    with ThreadPoolExecutor(CLIENTS) as pool:
-        list(pool.map(write_share, range(CLIENTS)))
-    return season
-
-
 def check(token, shape, outcrop_count, bed_count, strays):
     print(shape.__name__)
-    season, client = fill(token, shape), Client(token)
+    season = start_season(token, shape.__name__)
+    fill(token, season, lambda number: dict(zip(FIELDS, shape(number))))
+
+    client = Client(token)
     listed = client.timed_get(f"{season}/outcrops")
     outcrops = json.loads(listed)["outcrops"]
     ids = [id for outcrop in outcrops for id in outcrop["measurement_ids"]]
@@ -111,26 +73,14 @@ def check(token, shape, outcrop_count, bed_count, strays):
 
     # A class that asks all at once may have to wait, but nobody is cut off.
     with ThreadPoolExecutor(12) as pool:
-        replies = pool.map(lambda _: Client(token).call("GET", f"{season}/outcrops"), range(12))
+        replies = pool.map(lambda _: Client(token).get(f"{season}/outcrops"), range(12))
         assert all(reply == listed for reply in replies)
     return rows
 
 
 def main():
-    settings = {
-        "LEADER_EMAIL": LEADER["name"],
-        "LEADER_PASSWORD": LEADER["password"],
-        "MAIL_FROM": "notebook@example.com",
-        "SMTP": "log",
-        "STET_MEMORY": "1G",
-    }
-    with open("server.log", "w") as log:
-        server = subprocess.Popen(
-            [os.environ["PROGRAM"]], env=os.environ | settings, stdout=subprocess.PIPE, stderr=log
-        )
-    try:
-        assert server.stdout.readline().startswith(b"ready"), "the server didn't start"
-        token = Client().post("/login", LEADER)["token"]
+    with server():
+        token = log_in(LEADER)
         check(token, all_differ, outcrop_count=1, bed_count=MAX_MEASUREMENTS, strays=0)
         [row] = check(token, most_agree, outcrop_count=1, bed_count=1, strays=8_000)
         assert (row["strike_azimuth"], row["dip"], row["strays"]) == ("30", "45", "8000")
@@ -138,9 +88,6 @@ def main():
         [row] = check(token, one_chain, outcrop_count=1, bed_count=1, strays=0)
         assert row["easting"] == "499975"
         check(token, two_bands, outcrop_count=2, bed_count=2, strays=0)
-    finally:
-        server.kill()
-        server.wait()
 
 
 main()

@@ -3,74 +3,19 @@
 
 The sheet and the picture are read by Python's own parsers, as a user's programs would read them.
 """
-import contextlib
 import csv
-import http.client
 import io
 import json
 import math
 import os
-import subprocess
-import time
-from concurrent.futures import ThreadPoolExecutor
 from xml.etree import ElementTree
 
-MAX_MEASUREMENTS = 20_000
+from harness import LEADER, MAX_MEASUREMENTS, ROCK, Client, fill, log_in, server, start_season
+
 MAX_PHOTO_BYTES = 32 << 20
-MAX_SECONDS = 5
-WRITERS = 16
-MEMORY = "1G"  # the notebook takes 400 MB of it, so there's no room for a reply of that size
-ROCK = "\N{ROCK}"  # four bytes, the most that a character can take
 OUTCROP = "Q<&\x01" + ROCK * 196
 NOTES = ROCK * 4_000
-LEADER = {"name": "leader@example.com", "password": "granite and gneiss"}
 NEW_LEADER = {"name": "new@example.com", "password": "basalt and gabbro"}
-
-
-@contextlib.contextmanager
-def server(leader):
-    """Runs the server, and then kills it, so that only what's on the disk survives."""
-    settings = {"MAIL_FROM": "notebook@example.com", "SMTP": "log", "STET_MEMORY": MEMORY}
-    if leader:
-        settings |= {"LEADER_EMAIL": leader["name"], "LEADER_PASSWORD": leader["password"]}
-    with open("server.log", "a") as log:
-        process = subprocess.Popen(
-            [os.environ["PROGRAM"]], env=os.environ | settings, stdout=subprocess.PIPE, stderr=log
-        )
-    try:
-        assert process.stdout.readline().startswith(b"ready"), "the server didn't start"
-        yield
-    finally:
-        process.kill()
-        process.wait()
-
-
-class Client:
-    def __init__(self, token=None):
-        self.connection = http.client.HTTPConnection("127.0.0.1", os.environ["PORT"], timeout=120)
-        self.headers = {"authorization": f"Bearer {token}"} if token else {}
-
-    def call(self, method, path, status, body=None, headers={}):
-        self.connection.request(method, path, body, self.headers | headers)
-        response = self.connection.getresponse()
-        contents = response.read()
-        assert response.status == status, (method, path, response.status, contents[:300])
-        return contents
-
-    def get(self, path):
-        return self.call("GET", path, 200)
-
-    def timed_get(self, path):
-        start = time.monotonic()
-        contents = self.get(path)
-        seconds = time.monotonic() - start
-        print(f"{seconds:.2f} s for {path.split('/')[-1]}")
-        assert seconds < MAX_SECONDS, (path, seconds)
-        return contents
-
-    def post(self, path, value, status=201):
-        headers = {"content-type": "application/json"}
-        return json.loads(self.call("POST", path, status, json.dumps(value), headers))
 
 
 def reading(number):
@@ -83,16 +28,6 @@ def reading(number):
         "dip": number % 89,
         "notes": NOTES,
     }
-
-
-def fill(token, season):
-    def write_share(first):
-        client = Client(token)
-        for number in range(first, MAX_MEASUREMENTS, WRITERS):
-            client.post(f"{season}/measurements", reading(number))
-
-    with ThreadPoolExecutor(WRITERS) as pool:
-        list(pool.map(write_share, range(WRITERS)))
 
 
 def check_section(client, season):
@@ -196,9 +131,9 @@ def check_no_request_outran_its_limit():
 def main():
     photo = b"\xff\xd8\xff\xe0" + os.urandom(MAX_PHOTO_BYTES - 4)
     with server(LEADER):
-        token = Client().post("/login", LEADER, 200)["token"]
-        season = "/seasons/" + Client(token).post("/seasons", {"name": "Spring"})["id"]
-        fill(token, season)
+        token = log_in(LEADER)
+        season = start_season(token, "Spring")
+        fill(token, season, reading)
 
         client = Client(token)
         client.post(f"{season}/measurements", reading(0), 409)
@@ -209,7 +144,7 @@ def main():
         client.call("POST", photos, 413, headers={"content-length": MAX_PHOTO_BYTES + 1})
 
     with server(NEW_LEADER):
-        former, token = token, Client().post("/login", NEW_LEADER, 200)["token"]
+        former, token = token, log_in(NEW_LEADER)
         Client(former).call("GET", f"{season}/notebook.csv", 401)
         correct_without_notes(Client(token), f"{season}/measurements/{ids[0]}")
 
