@@ -124,8 +124,9 @@ fn section_line(start_x: Str, end_x: Str, y: F64) -> Html {
 
 // The dashed line from a carried bed's symbol to where it lands.
 fn tie_to_crossing(bed: Bed, scale: Scale) -> Html? {
+  :crosses_at(crossing) = bed.carry else return none
   (from_x, from_y) = (scale.x(bed.position.along), scale.y(bed.position.offset))
-  to_x = scale.x(try bed.crossing)
+  to_x = scale.x(crossing)
   tie: Html = """
     <line x1="{from_x}" y1="{from_y}" x2="{to_x}" y2="{map_y}" stroke="#666" stroke-width="0.75" stroke-dasharray="4 3"/>
     """
@@ -135,18 +136,18 @@ fn tie_to_crossing(bed: Bed, scale: Scale) -> Html? {
 // Before it's turned, the strike points up, so the right-hand rule puts the dip's tick on the
 // right.
 fn map_symbol(bed: Bed, scale: Scale, north: F64) -> Html {
-  shape = match bed.dip {
+  shape = match bed.plane.dip {
     0 => "M0 -7 v14 M-7 0 h14 a7 7 0 0 0 -14 0 a7 7 0 0 0 14 0"
     90 => "M0 -14 v28 M-6 0 h12"
     else => "M0 -14 v28 M0 0 h7"
   }
 
-  turn = north + F64(bed.strike.azimuth)
+  turn = north + F64(bed.plane.strike)
   (label_x, label_y) = (18.0 * turn.to_radians().cos(), 18.0 * turn.to_radians().sin() + 4.0)
   """
     <g transform="translate({scale.x(bed.position.along)} {scale.y(bed.position.offset)})">
     <path d="{shape}" transform="rotate({turn.to_fixed(1)})" fill="none" stroke="black" stroke-width="1.5"/>
-    <text x="{label_x.to_fixed(1)}" y="{label_y.to_fixed(1)}" text-anchor="middle">{bed.dip}</text></g>
+    <text x="{label_x.to_fixed(1)}" y="{label_y.to_fixed(1)}" text-anchor="middle">{bed.plane.dip}</text></g>
     """
 }
 
@@ -184,10 +185,10 @@ fn name_and_dip(bed: Bed, shift: Pixels) -> Html {
 
 fn bed_label(bed: Bed) -> Text {
   name = short_name(bed.outcrop)
-  match bed.kind {
-    :reading => name
-    :mean(readings) => "{name} ({readings})"
-    :disputed => "{name} (?)"
+  match bed.source {
+    :reading(_) => name
+    :mean(readings, _) => "{name} ({readings})"
+    :disputed(_) => "{name} (?)"
   }
 }
 

@@ -1,14 +1,16 @@
 // The routes for cross-sections, which are worked out afresh from the notebook and aren't saved.
 import error
+import format { Flat }
 import json { Json }
 import server/http { Request, Response, SignedIn }
 import server/verbs { Verbs }
 import ./access
 import ./bearings { BearingView }
+import ./compass { Bearing }
 import ./dips { Degrees, LineEnd, Trend }
 import ./drawing
 import ./grid { Coordinate, Distance, Line, Metres, Point, metres }
-import ./section { Bed, Section }
+import ./section { Bed, Carry, Section, Source }
 import ./state { database, State }
 
 pub fn add_routes(edit router: http.Router<Text>) {
@@ -71,7 +73,7 @@ pub fn cut_for(
 
   claim if succeeds and wanted.by is none {
     every id: Text {
-      result.beds.count(bed => bed.measurement_id == id)
+      result.beds.count(bed => bed.source.oldest_id() == id)
         == if section.has_near_bed(state, season, id, result.line, wanted.within) { 1 } else { 0 }
     }
   }
@@ -81,8 +83,10 @@ pub fn cut_for(
   }
 
   claim if succeeds { result.is_along_strike == (wanted.project is not none) }
-  claim if succeeds and wanted.project is not none {
-    every bed in result.beds { bed.is_carried_to(result.line) }
+  claim if succeeds {
+    every bed in result.beds {
+      if wanted.project is none { bed.carry is :not_asked } else { bed.is_carried_to(result.line) }
+    }
   }
 
   access.check_may_open(state, season, caller.id, caller.role)
@@ -99,12 +103,6 @@ pub fn cut_for(
 
 pub data SectionView is Json { trend: Trend, length: Metres, within: Int, beds: List<BedView> }
 
-// How a bed got from its place to the line.
-pub type Moved = strike | square
-pub Moved is Json
-
-// Only a section by outcrop has `readings` and `disputed`, and only one along strike has `moved`.
-// An outer none leaves a field out.
 pub data BedView {
   measurement_id: Text?,
   outcrop: Text,
@@ -114,33 +112,47 @@ pub data BedView {
   dip: Int,
   apparent_dip: Degrees,
   dips_toward: LineEnd?,
-  readings: Int??,
-  disputed: Bool??,
-  moved: Moved??,
+  by_outcrop: Flat<ByOutcropFields>,
+  along_strike: Flat<AlongStrikeFields>,
 }
 
 BedView is Json { writes_null = true }
 
-fn BedView.new(bed: Bed, is_along_strike: Bool) -> BedView {
-  (readings, disputed): (Int??, Bool??) = match bed.kind {
-    :reading => (none, none)
-    :mean(count) => (some(some(count)), some(some(false)))
-    :disputed => (some(some(1)), some(some(true)))
-  }
-
-  moved: Moved = if bed.crossing is none { :square } else { :strike }
+fn BedView.new(bed: Bed) -> BedView {
   BedView {
-    measurement_id: if bed.kind is :mean(_) { none } else { bed.measurement_id },
+    measurement_id: bed.source.measurement_id(),
     outcrop: bed.outcrop,
     along: metres(bed.along()),
     offset: metres(bed.position.offset),
-    strike: BearingView(bed.strike),
-    dip: bed.dip,
+    strike: BearingView(Bearing(bed.plane.strike)),
+    dip: bed.plane.dip,
     apparent_dip: bed.apparent_dip,
     dips_toward: bed.dips_toward,
-    readings,
-    disputed,
-    moved: if is_along_strike { some(some(moved)) } else { none },
+    by_outcrop: Flat(ByOutcropFields(bed.source)),
+    along_strike: Flat(AlongStrikeFields(bed.carry)),
+  }
+}
+
+// What a section by outcrop adds to each bed. Any other leaves these out.
+pub data ByOutcropFields { readings: Int? = none, disputed: Bool? = none }
+
+fn ByOutcropFields.new(source: Source) -> ByOutcropFields {
+  match source {
+    :reading(_) => ByOutcropFields {}
+    :mean(readings, _) => ByOutcropFields { readings, disputed: false }
+    :disputed(_) => ByOutcropFields { readings: 1, disputed: true }
+  }
+}
+
+// What a section along strike adds to each bed. Any other leaves this out.
+pub data AlongStrikeFields { moved: Moved? = none }
+pub type Moved = strike | square
+
+fn AlongStrikeFields.new(carry: Carry) -> AlongStrikeFields {
+  match carry {
+    :not_asked => AlongStrikeFields {}
+    :no_crossing => AlongStrikeFields { moved: :square }
+    :crosses_at(_) => AlongStrikeFields { moved: :strike }
   }
 }
 
@@ -178,7 +190,7 @@ pub fn view_for(
         and state.measurements.row((season, id))?.reading is some(reading)
         and bed.outcrop == reading.outcrop
         and bed.strike.azimuth == reading.strike.azimuth
-        and bed.strike.quadrant == reading.strike.quadrant.text()
+        and bed.strike.quadrant == compass.to_quadrant(reading.strike.azimuth).text()
         and bed.dip == reading.dip
         and bed.apparent_dip == dips.apparent_dip(reading.strike.azimuth, reading.dip, result.trend)
         and bed.dips_toward == dips.dips_toward(reading.strike.azimuth, reading.dip, result.trend)
@@ -197,16 +209,18 @@ pub fn view_for(
         and bed.offset == metres(line.position_of(reading.place).offset)
         and if reading.dip > 0
             and line.crossing(reading.place, reading.strike.azimuth) is some(along) {
-              bed.moved == some(some(:strike)) and bed.along == metres(along)
+              bed.along_strike.value.moved == some(:strike) and bed.along == metres(along)
             } else {
-              bed.moved == some(some(:square))
+              bed.along_strike.value.moved == some(:square)
                 and bed.along == metres(line.position_of(reading.place).along)
             }
     }
   }
 
   claim if succeeds {
-    every bed in result.beds { (bed.moved is none) == (wanted.project is none) }
+    every bed in result.beds {
+      (bed.along_strike.value.moved is none) == (wanted.project is none)
+    }
   }
 
   // With `by`, it has the beds of this season's section by outcrop.
@@ -214,8 +228,8 @@ pub fn view_for(
     square = section.cut_by_outcrop(state, season, line, wanted.within)
     beds = if wanted.project is none { square.beds } else { square.along_strike().beds }
     result.beds.size == beds.size and every i, bed in result.beds {
-      bed.strike == BearingView(beds[i].strike)
-        and bed.dip == beds[i].dip
+      bed.strike == BearingView(Bearing(beds[i].plane.strike))
+        and bed.dip == beds[i].plane.dip
         and bed.apparent_dip == beds[i].apparent_dip
         and bed.dips_toward == beds[i].dips_toward
     }
@@ -238,14 +252,14 @@ pub fn view_for(
     }
   }
 
-  Section { line, within, is_along_strike, beds, .. } = cut_for(caller, state, season, wanted)
-  views = beds.map(bed => BedView(bed, is_along_strike))
+  Section { line, within, beds, .. } = cut_for(caller, state, season, wanted)
+  views = beds.map(bed => BedView(bed))
 
   // Without this step, the proof needs a long search.
   prove if wanted.by is none {
     every id: Text {
       views.count(bed => bed.measurement_id == some(id))
-        == beds.count(bed => bed.measurement_id == id)
+        == beds.count(bed => bed.source.oldest_id() == id)
     }
   }
 
