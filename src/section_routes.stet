@@ -11,7 +11,7 @@ import ./dips { Degrees, LineEnd, Trend }
 import ./drawing
 import ./grid { Coordinate, Distance, Line, Metres, Point, metres }
 import ./section { Bed, Carry, Section, Source }
-import ./state { database, State }
+import ./state { database, Reading, State }
 
 pub fn add_routes(edit router: http.Router<Text>) {
   router.read("GET /seasons/:season/section", describe)
@@ -173,53 +173,22 @@ pub fn view_for(
 ) -> SectionView {
   claim succeeds
     == (access.belongs(state, season, caller.id, caller.role) and wanted.start != wanted.end)
-  claim if succeeds and wanted.line() returns line { result.trend == line.trend() }
 
-  // Without `by`, the reply has each of this season's near beds once, and no other.
+  // Every section has the line's trend, and follows the rules for apparent dips. Its beds say how
+  // they were moved just if `project` was given.
+  claim if succeeds and wanted.line() returns line {
+    result.trend == line.trend() and every bed in result.beds {
+      bed.follows_dip_rules(line) and (bed.moved() is none) == (wanted.project is none)
+    }
+  }
+
+  // Without `by`, it has each of this season's near beds once, and no other. Each is shown as it
+  // was recorded, and `project` carries it from there.
   claim if succeeds and wanted.by is none and wanted.line() returns line {
-    every id: Text {
-      result.beds.count(bed => bed.measurement_id == some(id))
-        == if section.has_near_bed(state, season, id, line, wanted.within) { 1 } else { 0 }
-    }
-  }
-
-  // Each has the strike and dip that were recorded for it, and the apparent dip that those give.
-  claim if succeeds and wanted.by is none {
-    every bed in result.beds {
-      bed.measurement_id is some(id)
-        and state.measurements.row((season, id))?.reading is some(reading)
-        and bed.outcrop == reading.outcrop
-        and bed.strike.azimuth == reading.strike.azimuth
-        and bed.strike.quadrant == compass.to_quadrant(reading.strike.azimuth).text()
-        and bed.dip == reading.dip
-        and bed.apparent_dip == dips.apparent_dip(reading.strike.azimuth, reading.dip, result.trend)
-        and bed.dips_toward == dips.dips_toward(reading.strike.azimuth, reading.dip, result.trend)
-    }
-  }
-
-  // With `project`, each lands where its recorded strike crosses the line from its recorded place,
-  // and is only moved square if it's level or there's no such crossing.
-  claim if succeeds
-      and wanted.by is none
-      and wanted.project is not none
-      and wanted.line() returns line {
-    every bed in result.beds {
-      bed.measurement_id is some(id)
-        and state.measurements.row((season, id))?.reading is some(reading)
-        and bed.offset == metres(line.position_of(reading.place).offset)
-        and if reading.dip > 0
-            and line.crossing(reading.place, reading.strike.azimuth) is some(along) {
-              bed.along_strike.value.moved == some(:strike) and bed.along == metres(along)
-            } else {
-              bed.along_strike.value.moved == some(:square)
-                and bed.along == metres(line.position_of(reading.place).along)
-            }
-    }
-  }
-
-  claim if succeeds {
-    every bed in result.beds {
-      (bed.along_strike.value.moved is none) == (wanted.project is none)
+    result.has_each_near_bed_once(state, season, line, wanted.within) and every bed in result.beds {
+      bed.reading_in(state, season) is some(reading)
+        and bed.shows_reading(reading, result.trend)
+        and if wanted.project is not none { bed.is_carried_from(reading, line) }
     }
   }
 
@@ -227,29 +196,7 @@ pub fn view_for(
   claim if succeeds and wanted.by is not none and wanted.line() returns line {
     square = section.cut_by_outcrop(state, season, line, wanted.within)
     beds = if wanted.project is none { square.beds } else { square.along_strike().beds }
-    result.beds.size == beds.size and every i, bed in result.beds {
-      bed.strike == BearingView(Bearing(beds[i].plane.strike))
-        and bed.dip == beds[i].plane.dip
-        and bed.apparent_dip == beds[i].apparent_dip
-        and bed.dips_toward == beds[i].dips_toward
-    }
-  }
-
-  claim if succeeds {
-    every bed in result.beds { bed.apparent_dip.units <= bed.dip * 10 }
-  }
-
-  // These go all the way from the two points that the user gave.
-  claim if succeeds and wanted.line() returns line {
-    every bed in result.beds {
-      if line.is_square_to(bed.strike.azimuth) { bed.apparent_dip.units == bed.dip * 10 }
-    }
-  }
-
-  claim if succeeds and wanted.line() returns line {
-    every bed in result.beds {
-      if line.runs_along(bed.strike.azimuth) { bed.apparent_dip == 0 }
-    }
+    result.beds.size == beds.size and every i, bed in result.beds { bed.shows_angles_of(beds[i]) }
   }
 
   Section { line, within, beds, .. } = cut_for(caller, state, season, wanted)
@@ -264,6 +211,62 @@ pub fn view_for(
   }
 
   SectionView { trend: line.trend(), length: metres(line.length()), within, beds: views }
+}
+
+// The last two go all the way from the two points that the user gave.
+spec fn BedView.follows_dip_rules(self, line: Line) -> Bool {
+  @apparent_dip.units <= @dip * 10
+    and (if line.is_square_to(@strike.azimuth) { @apparent_dip.units == @dip * 10 })
+    and (if line.runs_along(@strike.azimuth) { @apparent_dip == 0 })
+}
+
+spec fn BedView.moved(self) -> Moved? { @along_strike.value.moved }
+
+spec fn SectionView.has_each_near_bed_once(
+  self,
+  state: State,
+  season: Str,
+  line: Line,
+  within: Distance,
+) -> Bool {
+  every id: Text {
+    @beds.count(bed => bed.measurement_id == some(id))
+      == if section.has_near_bed(state, season, id, line, within) { 1 } else { 0 }
+  }
+}
+
+spec fn BedView.reading_in(self, state: State, season: Str) -> Reading? {
+  state.measurements.row((season, try @measurement_id))?.reading
+}
+
+// Whether it has the reading's name, strike and dip, and the apparent dip that those give.
+spec fn BedView.shows_reading(self, reading: Reading, trend: Trend) -> Bool {
+  strike = reading.strike.azimuth
+  @outcrop == reading.outcrop
+    and @strike.azimuth == strike
+    and @strike.quadrant == compass.to_quadrant(strike).text()
+    and @dip == reading.dip
+    and @apparent_dip == dips.apparent_dip(strike, reading.dip, trend)
+    and @dips_toward == dips.dips_toward(strike, reading.dip, trend)
+}
+
+// Whether it lands where the reading's strike crosses the line from the reading's place, and is
+// only moved square if it's level or there's no such crossing.
+spec fn BedView.is_carried_from(self, reading: Reading, line: Line) -> Bool {
+  position = line.position_of(reading.place)
+  @offset == metres(position.offset)
+    and if reading.dip > 0 and line.crossing(reading.place, reading.strike.azimuth) is some(along) {
+      @moved() == some(:strike) and @along == metres(along)
+    } else {
+      @moved() == some(:square) and @along == metres(position.along)
+    }
+}
+
+spec fn BedView.shows_angles_of(self, bed: Bed) -> Bool {
+  @strike == BearingView(Bearing(bed.plane.strike))
+    and @dip == bed.plane.dip
+    and @apparent_dip == bed.apparent_dip
+    and @dips_toward == bed.dips_toward
 }
 
 // The picture has students' words in it, so it's sent as an upload would be, with scripts turned
