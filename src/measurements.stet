@@ -9,6 +9,7 @@ import ./compass
 import ./dips { Dip }
 import ./grid { Coordinate, Point }
 import ./photos { PhotoView }
+import ./repeats
 import ./state { database, Measurement, Name, Notes, Reading, State }
 
 pub fn add_routes(edit router: http.Router<Text>) {
@@ -77,25 +78,8 @@ fn view(id: Str, measurement: Measurement) -> MeasurementView {
   }
 }
 
-// A write's reply stays in memory for its repeats, and a long one is dropped if memory is half
-// full. A repeat sends the same notes again, so they're left out of what's kept, and put back
-// afterward.
-fn SentReading.reply_to_keep(self, status: u16, take shown: MeasurementView) -> Response {
-  if @notes is not none { shown.notes = "" }
-  http.json_of(status, shown)
-}
-
-fn SentReading.with_notes_put_back(self, take kept: Response) -> Response {
-  notes = @notes else return kept
-  body = kept.bytes()?.utf8() else panic("a measurement's reply is JSON")
-
-  // This can't match inside a name, where a quote is escaped.
-  whole = http.json(kept.status, body.replace(`"notes":""`, "\"notes\":{json.quote(notes)}"))
-  if kept.is_repeat { whole.as_repeat() } else { whole }
-}
-
 fn record(caller: SignedIn<Text>, request: Request, season: Str, sent: SentReading) -> Response {
-  kept = database.write(request, caller, (state, tx) => {
+  repeats.write(request, caller, 201, sent.notes, (state, tx) => {
     access.check_may_open(state, season, tx.user_id, tx.role)
     author = tx.members.get(tx.user_id) else panic("a signed-in caller is a member")
     measurement = Measurement {
@@ -107,10 +91,8 @@ fn record(caller: SignedIn<Text>, request: Request, season: Str, sent: SentReadi
 
     id = tx.new_id()
     state.measurements.insert((season, id), measurement)
-    sent.reply_to_keep(201, view(id, measurement))
+    view(id, measurement)
   })
-
-  sent.with_notes_put_back(kept)
 }
 
 pub type PageSize = Int where 1 <= it <= 1_000
@@ -158,11 +140,9 @@ fn correct(
   id: Str,
   sent: SentReading,
 ) -> Response {
-  kept = database.write(request, caller, (state, tx) => {
-    sent.reply_to_keep(200, view(id, save_correction(edit state, tx, season, id, sent)))
+  repeats.write(request, caller, 200, sent.notes, (state, tx) => {
+    view(id, save_correction(edit state, tx, season, id, sent))
   })
-
-  sent.with_notes_put_back(kept)
 }
 
 fn save_correction(
