@@ -1,19 +1,22 @@
 // Which beds in a drawing get a label, and where each goes. Lengths are in tenths of a pixel, as
 // they're drawn, so that rounding can't bring two labels closer.
+import ./pixels { picture_width }
 
-// How far from the picture's left edge a bed is, or the middle of its label. A label in this range
-// is inside the picture.
-const first_column = 200
-const last_column = 9_400
+// A label's middle stays this far from each side of the picture, so that its letters are inside.
+const edge = 200
+const first_column = edge
+const last_column = picture_width * 10 - edge
+
+// How far from the picture's left edge a bed is, or the middle of its label.
 pub type Column = Int where first_column <= it <= last_column
 
 const gap = 120
 const least_labels = 60
 
-// `bed` is a position in the list of beds.
-pub data Label { bed: Size, column: Column }
+// Where a bed's label goes. `bed` is a position in the list of beds.
+pub data Slot { bed: Size, column: Column }
 
-pub fn place(beds: [Column]) -> List<Label> {
+pub fn place(beds: [Column]) -> List<Slot> {
   // No two labels are under 12 pixels apart, and no bed has two.
   claim every j in 0..result.size {
     every i in 0..j {
@@ -21,24 +24,24 @@ pub fn place(beds: [Column]) -> List<Label> {
     }
   }
 
-  claim every label in result { label.bed < beds.size }
+  claim every slot in result { slot.bed < beds.size }
   claim result.size >= min(beds.size, 60)
 
   // If none would be too close, they all stay at their beds. Otherwise they're in the beds' order.
   claim if are_apart(beds) {
     result.size == beds.size
-      and every i, label in result { label.bed == i and label.column == beds[i] }
+      and every i, slot in result { slot.bed == i and slot.column == beds[i] }
   } else {
     every i in 1..result.size { result[i - 1].column < result[i].column }
   }
 
   if all_have_room(beds) {
-    return List.filled_by(beds.size, bed => Label { bed, column: beds[bed] })
+    return List.filled_by(beds.size, bed => Slot { bed, column: beds[bed] })
   }
 
   chosen = choose(beds)
   columns = spread(chosen.map(bed => beds[bed]))
-  List.filled_by(chosen.size, i => Label { bed: chosen[i], column: columns[i] })
+  List.filled_by(chosen.size, i => Slot { bed: chosen[i], column: columns[i] })
 }
 
 pub spec fn are_apart(beds: [Column]) -> Bool {
@@ -70,6 +73,9 @@ fn choose(beds: [Column]) -> List<Size> {
   has_room = room_from_left(beds)
   crowded = has_room.count(it => not it)
   wanted = (least_labels - (beds.size - crowded)).clamp(0, crowded)
+
+  // Each crowded bed earns `wanted / crowded` of a label, and the one that completes a whole label
+  // gets it. `share` is the part that's been earned and not yet given, in units of `1 / crowded`.
   var chosen = List<Size>(), share = 0
   for bed, is_clear in has_room {
     invariant 0 <= share < max(crowded, 1)
