@@ -31,17 +31,22 @@ pub spec fn BearingView.is_dip_direction_of(self, strike: Azimuth) -> Bool {
   @azimuth == (strike + 90) % 360 and @quadrant == compass.to_quadrant((strike + 90) % 360).text()
 }
 
-data ToConvert is http.Query { strike: SentBearing }
-data Converted is Json { strike: BearingView, dip_direction: BearingView }
+// A strike and its dip direction, as every reply and sheet shows them.
+pub data Directions is Json { strike: BearingView, dip_direction: BearingView }
 
-fn convert(_: SignedIn<Text>, wanted: ToConvert) -> Converted {
+pub fn Directions.new(strike: Bearing) -> Directions {
+  Directions {
+    strike: BearingView(strike),
+    dip_direction: BearingView(compass.dip_direction(strike)),
+  }
+}
+
+data ToConvert is http.Query { strike: SentBearing }
+
+fn convert(_: SignedIn<Text>, wanted: ToConvert) -> Directions {
   claim result.strike.azimuth == wanted.strike.bearing.azimuth
   claim result.strike.quadrant == wanted.strike.bearing.quadrant.text()
   claim result.dip_direction.is_dip_direction_of(wanted.strike.bearing.azimuth)
 
-  strike = wanted.strike.bearing
-  Converted {
-    strike: BearingView(strike),
-    dip_direction: BearingView(compass.dip_direction(strike)),
-  }
+  Directions(wanted.strike.bearing)
 }

@@ -4,8 +4,7 @@ import server/http { Request, Response, SignedIn }
 import server/saved_state { Tx }
 import server/verbs { Verbs }
 import ./access
-import ./bearings { BearingView, SentBearing }
-import ./compass
+import ./bearings { BearingView, Directions, SentBearing }
 import ./dips { Dip }
 import ./grid { Coordinate, Point }
 import ./photos { PhotoView }
@@ -63,14 +62,15 @@ fn view(id: Str, measurement: Measurement) -> MeasurementView {
   claim result.recorded_at == measurement.recorded_at
 
   reading = measurement.reading
+  Directions { strike, dip_direction } = take Directions(reading.strike)
   MeasurementView {
     id,
     outcrop: reading.outcrop,
     easting: reading.place.easting,
     northing: reading.place.northing,
-    strike: BearingView(reading.strike),
+    strike,
     dip: reading.dip,
-    dip_direction: BearingView(compass.dip_direction(reading.strike)),
+    dip_direction,
     notes: reading.notes,
     photos: measurement.photos.map(photo => PhotoView(photo)),
     recorded_by: measurement.author_email,

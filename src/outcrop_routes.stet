@@ -3,7 +3,7 @@ import json { Json }
 import server/http { Request, SignedIn }
 import server/verbs { Verbs }
 import ./access
-import ./bearings { BearingView }
+import ./bearings { BearingView, Directions }
 import ./compass { Bearing }
 import ./outcrop { Outcrop, Stray }
 import ./planes { Plane }
@@ -51,17 +51,13 @@ fn OutcropView.new(found: Outcrop) -> OutcropView {
 
 pub data MeanView { strike: BearingView, dip: Int, dip_direction: BearingView }
 
-fn MeanView.new(plane: Plane) -> MeanView {
+pub fn MeanView.new(plane: Plane) -> MeanView {
   claim result.strike.azimuth == plane.strike and result.dip == plane.dip
   claim result.strike.quadrant == compass.to_quadrant(plane.strike).text()
   claim result.dip_direction.is_dip_direction_of(plane.strike)
 
-  strike = Bearing(plane.strike)
-  MeanView {
-    strike: BearingView(strike),
-    dip: plane.dip,
-    dip_direction: BearingView(compass.dip_direction(strike)),
-  }
+  Directions { strike, dip_direction } = take Directions(Bearing(plane.strike))
+  MeanView { strike, dip: plane.dip, dip_direction }
 }
 
 pub data StrayView { measurement_id: Text, recorded_by: Text, reversed: Bool }

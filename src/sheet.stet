@@ -5,8 +5,10 @@ import server/http { Request, Response, SignedIn, Staff }
 import server/sheets
 import server/verbs { Verbs }
 import ./access
-import ./compass { Bearing }
+import ./bearings { Directions }
+import ./compass
 import ./outcrop { Outcrop }
+import ./outcrop_routes { MeanView }
 import ./state { database, Measurement, State }
 
 pub fn add_routes(edit router: http.Router<Text>) {
@@ -35,31 +37,32 @@ table Column             | format: csv.ColumnFormat {
   id                     | :words
 }
 
-fn cell(column: Column, id: Str, measurement: Measurement) -> Text {
-  spec strike = measurement.reading.strike
-  claim if column == :strike_azimuth { result == "{strike.azimuth}" }
-  claim if column == :strike_quadrant { result == strike.quadrant.text() }
-  claim if column == :dip_direction_azimuth { result == "{(strike.azimuth + 90) % 360}" }
-  claim if column == :dip_direction_quadrant {
-    result == compass.to_quadrant((strike.azimuth + 90) % 360).text()
-  }
+// Returns a cell for each column.
+fn cells(id: Str, measurement: Measurement) -> List<Text> {
+  spec recorded = measurement.reading.strike
+  claim result[Int(Column.strike_azimuth)] == "{recorded.azimuth}"
+  claim result[Int(Column.strike_quadrant)] == recorded.quadrant.text()
+  claim result[Int(Column.dip_direction_azimuth)] == "{(recorded.azimuth + 90) % 360}"
+  claim result[Int(Column.dip_direction_quadrant)]
+    == compass.to_quadrant((recorded.azimuth + 90) % 360).text()
 
   reading = measurement.reading
-  match column {
+  Directions { strike, dip_direction } = Directions(reading.strike)
+  Column.all.map(column => match column {
     :outcrop => reading.outcrop
     :easting => "{reading.place.easting}"
     :northing => "{reading.place.northing}"
-    :strike_azimuth => "{reading.strike.azimuth}"
-    :strike_quadrant => reading.strike.quadrant.text()
+    :strike_azimuth => "{strike.azimuth}"
+    :strike_quadrant => strike.quadrant
     :dip => "{reading.dip}"
-    :dip_direction_azimuth => "{compass.dip_direction(reading.strike).azimuth}"
-    :dip_direction_quadrant => compass.dip_direction(reading.strike).quadrant.text()
+    :dip_direction_azimuth => "{dip_direction.azimuth}"
+    :dip_direction_quadrant => dip_direction.quadrant
     :notes => reading.notes
     :photos => "{measurement.photos.size}"
     :recorded_by => measurement.author_email
     :recorded_at => "{measurement.recorded_at}"
     :id => id
-  }
+  })
 }
 
 const months: List<Text> = [
@@ -91,15 +94,15 @@ fn format_for(text: Str, usual: csv.ColumnFormat) -> csv.ColumnFormat {
 
 const notebook_formats = Column.all.map(column => column.format)
 
-fn csv_row(usual_formats: [csv.ColumnFormat], cells: [Text]) -> Text {
-  formats = List.filled_by(cells.size, i => format_for(cells[i], usual_formats[i]))
+fn csv_row(usual_formats: [csv.ColumnFormat], row: [Text]) -> Text {
+  formats = List.filled_by(row.size, i => format_for(row[i], usual_formats[i]))
   var writer = csv.Writer.for_people(',', formats)
-  writer.write_row(cells)
+  writer.write_row(row)
   writer.take_text()
 }
 
 fn measurement_row(id: Str, measurement: Measurement) -> Text {
-  csv_row(notebook_formats, Column.all.map(column => cell(column, id, measurement)))
+  csv_row(notebook_formats, cells(id, measurement))
 }
 
 // A full sheet can be 340 MB, so it's sent a row at a time. Keeping one State for the whole
@@ -120,7 +123,7 @@ pub fn write_sheet(
   add: fn(Str) fails error.Error,
 ) {
   // Every cell is from one of this season's measurements, and each of those gets a row.
-  claim before cell(_, id, measurement) {
+  claim before cells(id, measurement) {
     identical(state.measurements.row((season, id)), some(measurement))
   }
 
@@ -164,32 +167,29 @@ table OutcropColumn      | format: csv.ColumnFormat {
 
 const outcrop_formats = OutcropColumn.all.map(column => column.format)
 
-// A disputed outcrop has no mean, so those cells are empty.
-fn outcrop_cell(column: OutcropColumn, found: Outcrop) -> Text {
+// Returns a cell for each column. A disputed outcrop has no mean, so those cells are empty.
+fn outcrop_cells(found: Outcrop) -> List<Text> {
   claim if found.mean?.plane.strike is some(strike) {
-    match column {
-      :strike_azimuth => result == "{strike}"
-      :strike_quadrant => result == compass.to_quadrant(strike).text()
-      :dip_direction_azimuth => result == "{(strike + 90) % 360}"
-      :dip_direction_quadrant => result == compass.to_quadrant((strike + 90) % 360).text()
-      else => true
-    }
+    result[Int(OutcropColumn.strike_azimuth)] == "{strike}"
+      and result[Int(OutcropColumn.strike_quadrant)] == compass.to_quadrant(strike).text()
+      and result[Int(OutcropColumn.dip_direction_azimuth)] == "{(strike + 90) % 360}"
+      and result[Int(OutcropColumn.dip_direction_quadrant)]
+        == compass.to_quadrant((strike + 90) % 360).text()
   }
 
-  match (column, found.mean?.plane) {
-    (:outcrop, _) => found.name()
-    (:easting, _) => "{found.place.easting}"
-    (:northing, _) => "{found.place.northing}"
-    (:measurements, _) => "{found.members.size}"
-    (:strays, _) => "{found.strays().size}"
-    (_, none) => ""
-    (:strike_azimuth, some(mean)) => "{mean.strike}"
-    (:strike_quadrant, some(mean)) => Bearing(mean.strike).quadrant.text()
-    (:dip, some(mean)) => "{mean.dip}"
-    (:dip_direction_azimuth, some(mean)) => "{compass.dip_direction(Bearing(mean.strike)).azimuth}"
-    (:dip_direction_quadrant, some(mean)) =>
-      compass.dip_direction(Bearing(mean.strike)).quadrant.text()
-  }
+  mean = found.mean.map(it => MeanView(it.plane))
+  OutcropColumn.all.map(column => match column {
+    :outcrop => found.name()
+    :easting => "{found.place.easting}"
+    :northing => "{found.place.northing}"
+    :measurements => "{found.members.size}"
+    :strays => "{found.strays().size}"
+    :strike_azimuth => mean.map(it => "{it.strike.azimuth}") else ""
+    :strike_quadrant => mean?.strike.quadrant else ""
+    :dip => mean.map(it => "{it.dip}") else ""
+    :dip_direction_azimuth => mean.map(it => "{it.dip_direction.azimuth}") else ""
+    :dip_direction_quadrant => mean?.dip_direction.quadrant else ""
+  })
 }
 
 // This sheet has no notes, so it's small enough to send whole.
@@ -204,7 +204,7 @@ pub fn outcrops_sheet_for(caller: SignedIn<Text>, state: State, season: Str) -> 
   headings = OutcropColumn.all.map(column => Text(column.name))
   var text = byte_order_mark + csv_row(outcrop_formats, headings)
   for found in outcrop.find_all(state, season) {
-    text += csv_row(outcrop_formats, OutcropColumn.all.map(column => outcrop_cell(column, found)))
+    text += csv_row(outcrop_formats, outcrop_cells(found))
   }
 
   text

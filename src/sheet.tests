@@ -98,8 +98,8 @@ test "a formula's sign is marked inside a note too, and only in the sheets" with
 // Returns the outcrop's name and the notes, as the sheet has them when both are this text.
 fn exported(text: Name) -> (Text, Text) {
   measurement = samples.measurement_of(Reading { ..samples.reading_named(text), notes: text })
-  [cells] = csv.rows(measurement_row("id", measurement), ',') else panic("it's one row")
-  (cells[Int(Column.outcrop)], cells[Int(Column.notes)])
+  [row] = csv.rows(measurement_row("id", measurement), ',') else panic("it's one row")
+  (row[Int(Column.outcrop)], row[Int(Column.notes)])
 }
 
 fn is_marked(text: Text) -> Bool { exported(text) == ("'{text}", "'{text}") }
