@@ -1,4 +1,5 @@
 // Helpers for the tests that run the real server on a simulated network, disk and clock.
+import csv
 import json
 import server/scenarios {
   Reply, TestClient, anonymous, as_user, becomes_true, checkpoint, last_as_reply,
@@ -163,3 +164,5 @@ pub fn jpeg(contents: Str) -> List<u8> {
 pub fn attach_photo(person: TestClient, measurement: Str, contents: Str) -> Reply {
   person.call_with_bytes("POST", "{measurement}/photos", jpeg(contents))
 }
+
+pub fn rows_in(reply: Reply) -> List<List<Text>> { csv.rows(reply.body, ',') }

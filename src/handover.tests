@@ -1,11 +1,10 @@
-import csv
 import settings
 import server/members
 import server/saved_state
 import server/scenarios { TestClient, checkpoint, consistently, start }
 import ./course {
-  attach_photo, log_in, mailed_code, measure, password_of, set_password, start_season, student,
-  try_log_in, with_season, with_server,
+  attach_photo, log_in, mailed_code, measure, password_of, rows_in, set_password, start_season,
+  student, try_log_in, with_season, with_server,
 }
 import ./main
 import ./state { database, leader_role }
@@ -39,7 +38,7 @@ test "a handover shuts the former leader out, and can be undone" with scenarios 
     expect consistently(20s, () => since.outgoing_calls("MAIL").is_empty())
     expect login_status("leader") == 403 and first.get(quarry).status() == 401
 
-    rows = csv.rows(second.get(sheet).body, ',')
+    rows = rows_in(second.get(sheet))
     expect rows.map(row => (row[0], row[10]))[1..]
       == [("Mill Quarry", "ann@example.com"), ("Crag", "leader@example.com")]
     expect ann.get(quarry).status() == 200

@@ -15,12 +15,13 @@ import ./accounts
 import ./bearings
 import ./handover
 import ./measurements
+import ./notebook_sheet
 import ./outcrop_routes
+import ./outcrop_sheet
 import ./photos
 import ./privacy
-import ./section_routes
-import ./sheet
 import ./seasons
+import ./section_routes
 import ./state { database, leader_role }
 
 // How long a write can be repeated with its key, from a camp that's been out of reach.
@@ -53,7 +54,8 @@ fn add_routes(edit router: http.Router<Text>, mail_sender: Str) {
   router.with(http.Options { cpu: 10s }, group => {
     outcrop_routes.add_routes(edit group)
     section_routes.add_routes(edit group)
-    sheet.add_routes(edit group)
+    notebook_sheet.add_routes(edit group)
+    outcrop_sheet.add_routes(edit group)
   })
 
   router.background(() => account_mail.send_codes(mail_sender))

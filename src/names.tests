@@ -1,7 +1,8 @@
-import csv
 import sim
 import server/scenarios { TestClient }
-import ./course { log_in, measure, past_the_quarry, start_season, with_season, with_server }
+import ./course {
+  log_in, measure, past_the_quarry, rows_in, start_season, with_season, with_server,
+}
 import ./outcrop
 import ./outcrop_routes { outcrops_in, stray_json }
 import ./samples
@@ -126,7 +127,7 @@ test "a name that's typed two ways is one outcrop, so a slip is seen as a stray"
       expect listed.int_at("outcrops.0.mean.dip") == 45
       expect listed.json_at("outcrops.0.strays") == "[{stray_json(slip, "leader", true)}]"
 
-      sheet = csv.rows(leader.get("{season}/outcrops.csv").body, ',')
+      sheet = rows_in(leader.get("{season}/outcrops.csv"))
       expect sheet[1..].map(row => row.join("|"))
         == ["{first}|412500|5631230|3|1|31|N31E|45|121|S59E"]
 

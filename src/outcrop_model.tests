@@ -1,9 +1,8 @@
 // Compares the server's replies about outcrops with a plain model, after each generated change.
-import csv
 import json
 import random
 import server/scenarios { TestClient }
-import ./course { id_of, lines_at, student, with_season }
+import ./course { id_of, lines_at, rows_in, student, with_season }
 import ./plane_model { Attitude }
 
 // There are few of each thing, so that readings often share an outcrop and often agree.
@@ -74,7 +73,7 @@ fn ModelBed.landing(self) -> (Int, Text) {
 // The section runs east from 100 m west of the origin, and takes in 20 m on each side.
 fn check_replies(leader: TestClient, season: Str, rows: [Row]) {
   (listed, groups) = (leader.get("{season}/outcrops"), model_outcrops(rows))
-  sheet = csv.rows(leader.get("{season}/outcrops.csv").body, ',')
+  sheet = rows_in(leader.get("{season}/outcrops.csv"))
   expect listed.int_at("outcrops.size") == groups.size and sheet.size == 1 + groups.size
 
   var beds = List<ModelBed>()

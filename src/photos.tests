@@ -1,8 +1,7 @@
 import codec
-import csv
 import tasks
 import server/scenarios { becomes_true, count_files_containing }
-import ./course { attach_photo, jpeg, measure, start_season, student, with_season }
+import ./course { attach_photo, jpeg, measure, rows_in, start_season, student, with_season }
 
 test "a photo is kept with its measurement, even through a correction" with scenarios {
   with_season((leader, spring) => {
@@ -53,7 +52,7 @@ test "a photo's type goes by its first bytes alone" with scenarios {
     }
 
     expect sender.call_with_bytes("POST", "{quarry}/photos", "GIF89a").status() == 415
-    sheet = csv.rows(leader.get("{spring}/notebook.csv").body, ',')
+    sheet = rows_in(leader.get("{spring}/notebook.csv"))
     expect sheet.map(row => row[9]) == ["photos", "3"]
   })
 }

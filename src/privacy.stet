@@ -3,10 +3,11 @@ import error
 import server/http { SignedIn }
 import ./access
 import ./measurements { WantedPage }
+import ./notebook_sheet
 import ./outcrop_routes
+import ./outcrop_sheet
 import ./seasons
 import ./section_routes { WantedSection }
-import ./sheet
 import ./state { State }
 
 // Every route that reads a season. main.stet claims that none is left out.
@@ -18,8 +19,8 @@ pub table Read   | route: Str {
   outcrops       | "GET /seasons/:season/outcrops"
   section        | "GET /seasons/:season/section"
   picture        | "GET /seasons/:season/section.svg"
-  sheet          | "GET /seasons/:season/notebook.csv"
-  outcrops_sheet | "GET /seasons/:season/outcrops.csv"
+  notebook_sheet | "GET /seasons/:season/notebook.csv"
+  outcrop_sheet  | "GET /seasons/:season/outcrops.csv"
 }
 
 // The inputs that any of those routes has.
@@ -35,9 +36,9 @@ fn try_to_read(read: Read, caller: SignedIn<Text>, state: State, inputs: Inputs)
     :outcrops => { _ = outcrop_routes.list_for(caller, state, season) }
     :section => { _ = section_routes.view_for(caller, state, season, section) }
     :picture => { _ = section_routes.cut_for(caller, state, season, section) }
-    :outcrops_sheet => { _ = sheet.outcrops_sheet_for(caller, state, season) }
+    :outcrop_sheet => { _ = outcrop_sheet.text_for(caller, state, season) }
     // A row that was sent ahead of the refusal would turn it into a 403, and break the claim below.
-    :sheet => sheet.write_sheet(caller, state, season, _ => fail error.forbidden())
+    :notebook_sheet => notebook_sheet.write_rows(caller, state, season, _ => fail error.forbidden())
   }
 }
 
