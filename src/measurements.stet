@@ -40,6 +40,7 @@ fn SentReading.reading(self, current_notes: Notes) -> Reading {
   }
 }
 
+// repeats.stet reads these back, including any that an earlier release wrote.
 pub data MeasurementView is Json {
   id: Text,
   outcrop: Text,

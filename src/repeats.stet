@@ -24,14 +24,11 @@ pub fn write(
     http.json_of(status, shown)
   })
 
-  if sent_notes is some(notes) { put_notes_back(kept, notes) } else { kept }
-}
-
-// The reply may have been kept by an earlier release, so it isn't read as today's MeasurementView.
-fn put_notes_back(kept: Response, notes: Notes) -> Response {
-  body = kept.bytes()?.utf8() else panic("a measurement's reply is text")
-  var shown = json.Tree.read_json(body) else panic("a measurement's reply is JSON")
-  _ = shown.put("notes", :text(notes))
-  whole = http.json(kept.status, shown.json())
-  if kept.is_repeat { whole.as_repeat() } else { whole }
+  // A reply is kept for 30 days, so a field that's added to MeasurementView needs a default.
+  notes = sent_notes else return kept
+  body = kept.bytes()?.utf8() else panic("a kept reply is text")
+  var whole = json.try_decode<MeasurementView>(body) else panic("a kept reply is a measurement")
+  whole.notes = notes
+  reply = http.json_of(status, whole)
+  if kept.is_repeat { reply.as_repeat() } else { reply }
 }
