@@ -5,7 +5,7 @@
 2. The dip direction of a reading or a mean is its strike plus 90 degrees, modulo 360.
 3. The apparent dip of a reading or a mean is never more than its true dip. It equals the true dip on a section that's perpendicular to strike, and it's zero on one that runs along strike.
 4. A section shows every bed that's near its line, and no other. In a section by outcrop, an outcrop that has a mean is one bed, at the outcrop's place.
-5. A bed whose `moved` is `strike` lands on its own line of strike, whichever way the section runs. Carrying it never changes its strike, its dip, its apparent dip or the end that it dips toward.
+5. A bed whose `moved` is `strike` lands on its own line of strike, whichever way the section runs. Carrying it never changes its offset, its strike, its dip, its apparent dip or the end that it dips toward.
 6. No two beds' labels overlap, and making room for a label never moves or hides a bed.
 7. Every measurement is in exactly one outcrop. Where that has a mean, my reading is either counted in it or listed as a stray, never both. The order in which readings were recorded never changes a mean.
 8. Names that differ only in the ways that are ignored always match, and every name is kept just as it was typed.
@@ -27,7 +27,7 @@
 - A name has at most 200 characters, and notes 4,000. `notes` can't be null, and a new measurement without them has empty ones.
 - Of two corrections to one measurement, the later replaces the earlier. A measurement's turn in every list goes by when it was first recorded.
 - An unknown field in a body gets 400, but an unknown option in a query is ignored. A `from` that isn't a page's `next` gets the first page.
-- A photo is kept as it was sent, including any location in it. Only its first bytes are checked, and an upload by curl needs `--data-binary`.
+- A photo is kept as it was sent, including any location in it.
 - A notebook holds 20,000 measurements, and a measurement 20 photos of up to 32 MiB. A student's share of a notebook isn't limited, so anyone in a season can fill it.
 - Each person can store 16 GiB of photos. That one quota counts all their seasons, including any that they've been removed from.
 
@@ -39,7 +39,7 @@
 - A mean that rounds to level takes the central reading's strike. One that rounds to vertical takes whichever of its two strikes is nearer that.
 
 ### Sections
-- A bed is nearby if it was measured within 100 m of the line between the two points, unless the request gives another distance. So a bed just past either end counts, and if it's moved square, its `along` is negative or more than the length. Where its strike crosses the line makes no difference to whether it's nearby.
+- Nearness goes from where a bed was measured to the line between the two points, and `within` is 100 unless it's given. So a bed just past either end counts, and if it's moved square, its `along` is negative or more than the length. Where its strike crosses the line makes no difference to whether it's nearby.
 - A section takes no account of height, and isn't saved.
 - A section's trend is rounded to a tenth of a degree, and its apparent dips are worked out from that trend and rounded likewise. So two whole-metre points along any strike can give zero. On a line close to strike, the rounding moves the answer by up to 0.3° for a dip of 80, 0.6° for 85 and 2.9° for 89, and a vertical bed can show 0 in place of 90. A compass's own error is larger.
 - A vertical bed has an apparent dip of 90, except on a section along its strike, where it's 0.
@@ -49,8 +49,10 @@
 - Beds that are equally far along the line are oldest first, and a mean is as old as its outcrop's oldest measurement. With `project=strike`, that goes for any that show the same `along`, however they were moved.
 
 ### Drawings
-- Labels that would be under 12 pixels apart form a row that's centred on their beds, as nearly as the picture's edges allow. The row takes in any other label that it reaches. A name and its dip move together, and the thin line runs from the bed to the name.
-- With over 60 beds, going from the left, each that's at least 12 pixels past the last such bed gets a label. If that makes under 60, the rest of the 60 are taken evenly from the other beds.
+- Each bed is labelled with its name and its apparent dip. In a drawing by outcrop, a mean's name is shown as "Mill Quarry (3)", and a disputed reading's as "Hinge (?)".
+- Each symbol on the map is where its bed was measured. A carried bed has a dashed line to its crossing, with its trace directly below that.
+- Labels that would be under 12 pixels apart form a row that's centred on their beds, as nearly as the picture's edges allow. The row takes in any other label that it reaches. A name and its dip move together, and a thin line runs from the bed to the name.
+- With over 60 beds, going from the left, each that's at least 12 pixels past the last such bed gets a label. If that makes under 60, the rest of the 60 are taken evenly from the other beds. The drawing says how many have none.
 - Labels are in the order that `/section` lists their beds, unless none is crowded. Then each stays at its bed. That only differs on a line of a few metres, where carried beds that show the same `along` can be drawn far apart.
 - A label shows a name's first 20 characters. The picture grows taller if a label could run past its bottom in a wide font.
 
@@ -61,16 +63,15 @@
 ### Students and leaders
 - The leader can open and manage every season. A season can't be renamed, closed or deleted.
 - Enrolling someone who already has a password sends no mail. Enrolling someone who hasn't chosen one sends a new invitation, and ends the old one.
-- The mail relay needs TLS, and only the log says when mail is given up.
 - An invitation lasts a week, and a reset code an hour. Each works once, and using it ends that person's sessions. Nobody is sent another by `/forgot` while they have an unused one that is under ten minutes old.
 - `/forgot` sends someone who hasn't chosen a password a new invitation, for another week. Once theirs has expired it sends nothing, and the leader has to enrol them again.
-- A login lasts 30 days.
+- A login lasts 30 days. `GET /seasons` lists the seasons that the caller can open, and any other gets 404 as if it didn't exist. A student gets 403 from the routes that are the leader's.
 - A student who is removed loses the notebook at once, and their measurements stay in it under their address. An unused invitation still makes an account, which opens no season, as it would for whoever got one at a mistyped address.
 - `LEADER_EMAIL` is matched as a login is, so case and the spaces around it don't count. A new leader's account can't be made if the address has such spaces.
 - Data that has two leaders keeps both until `LEADER_EMAIL` names one of them, or a new one.
-- A former leader's right password gets 403, and `/forgot` mails them nothing. Enrolling them gets 201 and lists them as a student, but they stay shut out. One who is brought back doesn't get back their old tokens or mailed codes.
+- A former leader's right password gets 403, their mailed codes stop working, and `/forgot` mails them nothing. Enrolling them gets 201 and lists them as a student, but they stay shut out. One who is brought back doesn't get back their old tokens or mailed codes.
 
 ### Repeats
 - Keys work for the writes to seasons and students too, but logging in or out and `/forgot` ignore them. A repeat doesn't extend a key's 30 days.
-- A repeat gets the first reply even if what it wrote has since been corrected or deleted, with the header `x-already-done: 1`. A different request with a used key gets 409. So does a removed student's repeat of an earlier write, in any season.
+- A repeat gets the first reply even if what it wrote has since been corrected or deleted. A different request with a used key gets 409. So does a removed student's repeat of an earlier write, in any season.
 - One person can have 3,000,000 keys at a time, and a write with another gets 429.
